@@ -30,3 +30,10 @@ pub fn gcd(a: u64, b: u64) -> u64 {
 
   x << shared_twos
 }
+
+// Returns the absolute value as a u64, where even the most negative Int's fits.
+pub fn magnitude(n: Int) -> u64 {
+  claim result == max(n, -n)
+
+  if n < 0 { 0 -% u64.wrap(n) } else { u64(n) }
+}

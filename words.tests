@@ -36,3 +36,8 @@ test "gcd finds a large shared factor" (a: u32, b: u32, factor: u32) {
   y = (u64(b) + 1) * max(factor, 1)
   expect gcd(x, y) == plain_gcd(x, y)
 }
+
+test "the most negative Int has a magnitude" {
+  expect magnitude(Int.min_value()) == 1 << 63
+  expect magnitude(-1) == 1 and magnitude(0) == 0
+}

@@ -1,0 +1,35 @@
+// The plain version: school arithmetic on integers of any size, which reduces only at the end. It's
+// written from SPEC.md, and calls none of the package's arithmetic.
+import big { Integer }
+import fraction { Error, Fraction }
+
+// What an operation came to, with a fraction as its numerator and denominator.
+pub type Outcome = exact(Int, Int) | overflow | division_by_zero
+
+// Runs one of the package's operations, so that it can be compared with the model's.
+pub fn outcome(operation: fn() -> Fraction fails Error) -> Outcome {
+  answer = operation() catch error {
+    return match error {
+      :overflow => :overflow
+      :division_by_zero => :division_by_zero
+    }
+  }
+
+  :exact(answer.numerator, answer.denominator)
+}
+
+pub fn new(numerator: Int, denominator: Int) -> Outcome {
+  reduced(Integer.from_int(numerator), Integer.from_int(denominator))
+}
+
+fn reduced(numerator: Integer, denominator: Integer) -> Outcome {
+  if denominator.is_zero() { return :division_by_zero }
+  shared = numerator.magnitude.gcd(denominator.magnitude).to_integer().mul_int(denominator.sign())
+  top = exact_quotient(numerator, shared).to_int() else return :overflow
+  bottom = exact_quotient(denominator, shared).to_int() else return :overflow
+  :exact(top, bottom)
+}
+
+fn exact_quotient(n: Integer, divisor: Integer) -> Integer {
+  (n.div_rem_truncated(divisor) else panic("the divisor isn't zero")).quotient
+}
