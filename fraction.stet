@@ -61,6 +61,32 @@ pub fn Fraction.new(numerator: Int, denominator: Int) -> Fraction fails Error {
   from_magnitudes(is_negative, magnitude(numerator) / shared, magnitude(denominator) / shared)
 }
 
+// Returns -1, 0 or 1 as this is less than, equal to or greater than the other.
+pub fn Fraction.compare(self, other: Fraction) -> Int {
+  spec gap = @numerator * other.denominator - other.numerator * @denominator
+
+  claim never allocates
+  claim result == if gap < 0 { -1 } else if gap > 0 { 1 } else { 0 }
+
+  left = i128(@numerator) * other.denominator
+  right = i128(other.numerator) * @denominator
+  Int(left > right) - Int(left < right)
+}
+
+// Stands in for `<`, as in `hits.sort_with((a, b) => a.is_less_than(b))`.
+pub fn Fraction.is_less_than(self, other: Fraction) -> Bool {
+  claim never allocates
+  claim result == (@compare(other) < 0)
+
+  i128(@numerator) * other.denominator < i128(other.numerator) * @denominator
+}
+
+// Sorting by `is_less_than` can't go round in a circle.
+pub proof fn order_is_consistent(a: Fraction, b: Fraction, c: Fraction) {
+  claim a.compare(b) == -b.compare(a)
+  claim if a.is_less_than(b) and b.is_less_than(c) { a.is_less_than(c) }
+}
+
 // The sign goes on before the range is tested, since -2^63 fits in an Int and 2^63 doesn't.
 inline fn from_magnitudes(is_negative: Bool, top: i128, bottom: i128) -> Fraction fails Error {
   require top >= 0, bottom > 0

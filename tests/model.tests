@@ -22,6 +22,12 @@ pub fn new(numerator: Int, denominator: Int) -> Outcome {
   reduced(Integer.from_int(numerator), Integer.from_int(denominator))
 }
 
+pub fn compare(a: Fraction, b: Fraction) -> Int {
+  times(a.numerator, b.denominator).sub(times(b.numerator, a.denominator)).sign()
+}
+
+fn times(a: Int, b: Int) -> Integer { Integer.from_int(a).mul_int(b) }
+
 fn reduced(numerator: Integer, denominator: Integer) -> Outcome {
   if denominator.is_zero() { return :division_by_zero }
   shared = numerator.magnitude.gcd(denominator.magnitude).to_integer().mul_int(denominator.sign())

@@ -1,4 +1,6 @@
 // Inputs for comparing the package with the model.
+import fraction { Fraction }
+import random
 
 const most = Int.max_value()
 
@@ -25,4 +27,44 @@ const positive_edges: List<Int> = [
 
 pub fn edge_integers() -> List<Int> {
   positive_edges + positive_edges.map(n => -n) + [0, Int.min_value()]
+}
+
+// Every distinct fraction of two edge integers.
+pub fn edge_fractions() -> List<Fraction> { all_fractions(edge_integers(), positive_edges) }
+
+pub fn small_fractions() -> List<Fraction> {
+  all_fractions(List.filled_by(17, i => i - 8), List.filled_by(8, i => i + 1))
+}
+
+fn all_fractions(numerators: [Int], denominators: [Int]) -> List<Fraction> {
+  var found = Set<Fraction>()
+  for n in numerators {
+    for d in denominators { found.add(over(n, d)) }
+  }
+
+  found.keys()
+}
+
+// Calls `visit` with pairs of fractions whose parts have every length from 1 to 63 bits.
+pub fn each_random_pair<E>(seed: Int, visit: fn(Fraction, Fraction) fails E) fails E {
+  var rng = random.new(seed)
+  for _ in 0..50 {
+    a = over(signed(edit rng, 63), positive(edit rng, 63))
+    visit(a, over(signed(edit rng, 63), positive(edit rng, 63)))
+  }
+}
+
+// Half of these use the full number of bits, since that's where overflow is decided.
+fn positive(edit rng: random.Rng, max_bits: Int) -> Int {
+  bits = if rng.below(2) == 0 { max_bits } else { 1 + rng.below(max_bits) }
+  1 + rng.below(most >> (63 - bits))
+}
+
+fn signed(edit rng: random.Rng, max_bits: Int) -> Int {
+  n = positive(edit rng, max_bits)
+  if rng.below(2) == 0 { n } else { -n }
+}
+
+fn over(numerator: Int, denominator: Int) -> Fraction {
+  Fraction(numerator, denominator) catch _ { panic("the denominator is positive") }
 }
