@@ -7,7 +7,7 @@ pub module
 
 must not panic
 
-import ./words { gcd, magnitude }
+import ./words { gcd, magnitude, wide_gcd, wide_quotient }
 
 pub type Denominator = Int where it > 0
 
@@ -59,6 +59,45 @@ pub fn Fraction.new(numerator: Int, denominator: Int) -> Fraction fails Error {
   shared = gcd(magnitude(numerator), magnitude(denominator))
   is_negative = (numerator < 0) != (denominator < 0)
   from_magnitudes(is_negative, magnitude(numerator) / shared, magnitude(denominator) / shared)
+}
+
+pub fn Fraction.add(self, other: Fraction) -> Fraction fails Error {
+  claim never allocates
+  claim if fails { fails :overflow }
+  tested claim if succeeds {
+    result.numerator * @denominator * other.denominator
+      == (@numerator * other.denominator + other.numerator * @denominator) * result.denominator
+  }
+
+  add_or_sub(self, other, subtracts: false)
+}
+
+pub fn Fraction.sub(self, other: Fraction) -> Fraction fails Error {
+  claim never allocates
+  claim if fails { fails :overflow }
+  tested claim if succeeds {
+    result.numerator * @denominator * other.denominator
+      == (@numerator * other.denominator - other.numerator * @denominator) * result.denominator
+  }
+
+  // Adding the negation would report a false overflow when other's numerator is -2^63.
+  add_or_sub(self, other, subtracts: true)
+}
+
+// This is Knuth's method (The Art of Computer Programming, 4.5.1). Over the least common
+// denominator, the total can only cancel with the factor that the two denominators share, so no
+// 128-bit number needs the binary loop.
+inline fn add_or_sub(a: Fraction, b: Fraction, subtracts: Bool) -> Fraction fails Error {
+  shared = Int(gcd(u64(a.denominator), u64(b.denominator)))
+  a_rest = a.denominator / shared
+  left = i128(a.numerator) * (b.denominator / shared)
+  right = i128(b.numerator) * a_rest
+  total = if subtracts { left - right } else { left + right }
+
+  cancels = wide_gcd(total, shared)
+  b_rest = b.denominator / cancels
+  prove a_rest >= 1 by { quotient_bound(a.denominator, shared, 1) }
+  narrow(wide_quotient(total, cancels), i128(a_rest) * b_rest)
 }
 
 // Returns -1, 0 or 1 as this is less than, equal to or greater than the other.

@@ -1,4 +1,4 @@
-// Arithmetic on single words, which fractions are reduced with.
+// Arithmetic on one or two words, which fractions are reduced with.
 
 // Returns the greatest common divisor, by Stein's binary algorithm.
 pub fn gcd(a: u64, b: u64) -> u64 {
@@ -6,6 +6,7 @@ pub fn gcd(a: u64, b: u64) -> u64 {
   claim never panics
   claim terminates
   claim 1 <= result <= b
+  claim if a > 0 { result <= a }
   tested claim a % result == 0 and b % result == 0
 
   // The binary loop takes a pass for every bit or two of the larger number, so one division first
@@ -29,6 +30,23 @@ pub fn gcd(a: u64, b: u64) -> u64 {
   }
 
   x << shared_twos
+}
+
+// Returns the greatest common divisor of a 128-bit number and a word. Here and in `wide_quotient`,
+// a number that fits in one word is spared the slower 128-bit division.
+pub inline fn wide_gcd(wide: i128, n: Int) -> Int {
+  require n > 0
+  claim 1 <= result <= n
+
+  short = Int.of(wide) else { Int(wide % n) }
+  Int(gcd(magnitude(short), u64(n)))
+}
+
+pub inline fn wide_quotient(wide: i128, divisor: Int) -> i128 {
+  require divisor > 0
+  claim result == wide / divisor
+
+  if Int.of(wide) is some(short) { i128(short / divisor) } else { wide / divisor }
 }
 
 // Returns the absolute value as a u64, where even the most negative Int's fits.

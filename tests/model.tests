@@ -22,6 +22,16 @@ pub fn new(numerator: Int, denominator: Int) -> Outcome {
   reduced(Integer.from_int(numerator), Integer.from_int(denominator))
 }
 
+pub fn add(a: Fraction, b: Fraction) -> Outcome {
+  top = times(a.numerator, b.denominator).add(times(b.numerator, a.denominator))
+  reduced(top, times(a.denominator, b.denominator))
+}
+
+pub fn sub(a: Fraction, b: Fraction) -> Outcome {
+  top = times(a.numerator, b.denominator).sub(times(b.numerator, a.denominator))
+  reduced(top, times(a.denominator, b.denominator))
+}
+
 pub fn compare(a: Fraction, b: Fraction) -> Int {
   times(a.numerator, b.denominator).sub(times(b.numerator, a.denominator)).sign()
 }

@@ -45,24 +45,33 @@ fn all_fractions(numerators: [Int], denominators: [Int]) -> List<Fraction> {
   found.keys()
 }
 
-// Calls `visit` with pairs of fractions whose parts have every length from 1 to 63 bits.
+// Calls `visit` with pairs of fractions whose parts have every length from 1 to 63 bits. Random
+// numbers seldom share a large factor, so some pairs are given one to cancel.
 pub fn each_random_pair<E>(seed: Int, visit: fn(Fraction, Fraction) fails E) fails E {
   var rng = random.new(seed)
-  for _ in 0..50 {
-    a = over(signed(edit rng, 63), positive(edit rng, 63))
-    visit(a, over(signed(edit rng, 63), positive(edit rng, 63)))
+  for _ in 0..25 {
+    visit(with_factors(edit rng, 1, 1), with_factors(edit rng, 1, 1))
+
+    bits = 1 + rng.below(62)
+    factor = positive(edit rng, bits)
+    visit(with_factors(edit rng, 1, factor), with_factors(edit rng, 1, factor))
   }
+}
+
+// Returns a random multiple of `top` over a random multiple of `bottom`.
+fn with_factors(edit rng: random.Rng, top: Int, bottom: Int) -> Fraction {
+  sign = if rng.below(2) == 0 { 1 } else { -1 }
+  over(sign * multiple_of(edit rng, top), multiple_of(edit rng, bottom))
+}
+
+fn multiple_of(edit rng: random.Rng, factor: Int) -> Int {
+  factor * positive(edit rng, 63 - (factor - 1).bit_width())
 }
 
 // Half of these use the full number of bits, since that's where overflow is decided.
 fn positive(edit rng: random.Rng, max_bits: Int) -> Int {
   bits = if rng.below(2) == 0 { max_bits } else { 1 + rng.below(max_bits) }
   1 + rng.below(most >> (63 - bits))
-}
-
-fn signed(edit rng: random.Rng, max_bits: Int) -> Int {
-  n = positive(edit rng, max_bits)
-  if rng.below(2) == 0 { n } else { -n }
 }
 
 fn over(numerator: Int, denominator: Int) -> Fraction {
