@@ -7,7 +7,7 @@ pub module
 
 must not panic
 
-import ./words { gcd, magnitude, wide_gcd, wide_quotient }
+import ./words { Magnitude, gcd, magnitude, wide_gcd, wide_quotient }
 
 pub type Denominator = Int where it > 0
 
@@ -98,6 +98,47 @@ inline fn add_or_sub(a: Fraction, b: Fraction, subtracts: Bool) -> Fraction fail
   b_rest = b.denominator / cancels
   prove a_rest >= 1 by { quotient_bound(a.denominator, shared, 1) }
   narrow(wide_quotient(total, cancels), i128(a_rest) * b_rest)
+}
+
+pub fn Fraction.mul(self, other: Fraction) -> Fraction fails Error {
+  claim never allocates
+  claim if fails { fails :overflow }
+  tested claim if succeeds {
+    result.numerator * @denominator * other.denominator
+      == @numerator * other.numerator * result.denominator
+  }
+
+  @scale(other.numerator < 0, magnitude(other.numerator), u64(other.denominator))
+}
+
+pub fn Fraction.div(self, other: Fraction) -> Fraction fails Error {
+  claim never allocates
+  claim (fails :division_by_zero) == (other.numerator == 0)
+  tested claim if succeeds {
+    result.numerator * @denominator * other.numerator
+      == @numerator * other.denominator * result.denominator
+  }
+
+  // The reciprocal stays in magnitudes, since as a Fraction it may not fit when the quotient does.
+  if other.numerator == 0 { fail :division_by_zero }
+  @scale(other.numerator < 0, u64(other.denominator), magnitude(other.numerator))
+}
+
+// Multiplies by top / bottom, which is in lowest terms, or by its negation. Once each numerator has
+// been canceled with the opposite denominator, the product is in lowest terms too.
+inline fn Fraction.scale(self, negates: Bool, top: Magnitude, bottom: Magnitude) -> Fraction
+    fails Error {
+  require bottom > 0
+
+  own_top = magnitude(@numerator)
+  own_bottom = u64(@denominator)
+  falling = gcd(own_top, bottom)
+  rising = gcd(top, own_bottom)
+  from_magnitudes(
+    (@numerator < 0) != negates,
+    i128(own_top / falling) * (top / rising),
+    i128(own_bottom / rising) * (bottom / falling),
+  )
 }
 
 // Returns -1, 0 or 1 as this is less than, equal to or greater than the other.

@@ -49,8 +49,10 @@ pub inline fn wide_quotient(wide: i128, divisor: Int) -> i128 {
   if Int.of(wide) is some(short) { i128(short / divisor) } else { wide / divisor }
 }
 
-// Returns the absolute value as a u64, where even the most negative Int's fits.
-pub fn magnitude(n: Int) -> u64 {
+// The absolute value of an Int. It's a u64 so that even the most negative Int's fits.
+pub type Magnitude = u64 where it <= 1 << 63
+
+pub fn magnitude(n: Int) -> Magnitude {
   claim result == max(n, -n)
 
   if n < 0 { 0 -% u64.wrap(n) } else { u64(n) }

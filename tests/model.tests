@@ -32,6 +32,14 @@ pub fn sub(a: Fraction, b: Fraction) -> Outcome {
   reduced(top, times(a.denominator, b.denominator))
 }
 
+pub fn mul(a: Fraction, b: Fraction) -> Outcome {
+  reduced(times(a.numerator, b.numerator), times(a.denominator, b.denominator))
+}
+
+pub fn div(a: Fraction, b: Fraction) -> Outcome {
+  reduced(times(a.numerator, b.denominator), times(a.denominator, b.numerator))
+}
+
 pub fn compare(a: Fraction, b: Fraction) -> Int {
   times(a.numerator, b.denominator).sub(times(b.numerator, a.denominator)).sign()
 }

@@ -55,6 +55,8 @@ pub fn each_random_pair<E>(seed: Int, visit: fn(Fraction, Fraction) fails E) fai
     bits = 1 + rng.below(62)
     factor = positive(edit rng, bits)
     visit(with_factors(edit rng, 1, factor), with_factors(edit rng, 1, factor))
+    visit(with_factors(edit rng, factor, 1), with_factors(edit rng, 1, factor))
+    visit(with_factors(edit rng, factor, 1), with_factors(edit rng, factor, 1))
   }
 }
 
