@@ -167,6 +167,32 @@ pub proof fn order_is_consistent(a: Fraction, b: Fraction, c: Fraction) {
   claim if a.is_less_than(b) and b.is_less_than(c) { a.is_less_than(c) }
 }
 
+// Returns the largest whole number that isn't greater, such as the bar that a position falls in.
+pub fn Fraction.floor(self) -> Int {
+  claim never allocates
+  claim result * @denominator <= @numerator < (result + 1) * @denominator
+
+  @numerator.floor_div(@denominator)
+}
+
+// Returns this times `ticks_per_unit`, rounded once, for a clock that counts ticks or samples.
+// Convert each position and not each length, or the rounding errors will add up.
+pub fn Fraction.to_ticks(self, ticks_per_unit: Int, rounding: Round = :half_even) -> Int
+    fails Error {
+  spec exact = @numerator * ticks_per_unit
+
+  claim never allocates
+  claim if succeeds {
+    (result - 1) * @denominator < exact < (result + 1) * @denominator
+  }
+
+  claim if fails {
+    fails :overflow and max(exact, -exact) > Int.max_value() * @denominator
+  }
+
+  @numerator.mul_div(ticks_per_unit, @denominator, rounding) else fail :overflow
+}
+
 // The sign goes on before the range is tested, since -2^63 fits in an Int and 2^63 doesn't.
 inline fn from_magnitudes(is_negative: Bool, top: i128, bottom: i128) -> Fraction fails Error {
   require top >= 0, bottom > 0

@@ -44,6 +44,13 @@ pub fn compare(a: Fraction, b: Fraction) -> Int {
   times(a.numerator, b.denominator).sub(times(b.numerator, a.denominator)).sign()
 }
 
+// Returns none if the rounded answer doesn't fit.
+pub fn to_ticks(a: Fraction, ticks_per_unit: Int, rounding: Round) -> Int? {
+  exact = times(a.numerator, ticks_per_unit)
+  rounded = exact.div_rounded(Integer.from_int(a.denominator), rounding)
+  (rounded else panic("the denominator is positive")).to_int()
+}
+
 fn times(a: Int, b: Int) -> Integer { Integer.from_int(a).mul_int(b) }
 
 fn reduced(numerator: Integer, denominator: Integer) -> Outcome {

@@ -1,0 +1,37 @@
+import fraction { Fraction }
+import ./model
+import ./samples
+
+const least = Int.min_value()
+
+test "a pickup note falls in the bar before bar 0" {
+  expect Fraction(7, 4).floor() == 1
+  expect Fraction(-1, 8).floor() == -1
+  expect Fraction.whole(least).floor() == least
+}
+
+test "a position goes to the nearest tick, and a tie to the even one" {
+  expect Fraction(1, 7).to_ticks(960) == 137
+  expect Fraction(1, 7).to_ticks(960, :ceiling) == 138
+  expect Fraction(1, 4).to_ticks(10) == 2 and Fraction(3, 4).to_ticks(10) == 8
+}
+
+test "ticks overflow only if the rounded answer doesn't fit" {
+  expect Fraction(least, 3).to_ticks(3) == least
+  expect Fraction(least, 3).to_ticks(-3) fails :overflow
+
+  // This is half a tick past the largest Int.
+  expect Fraction(0xffff_ffff, 2).to_ticks(0x1_0000_0001, :floor) == Int.max_value()
+  expect Fraction(0xffff_ffff, 2).to_ticks(0x1_0000_0001, :ceiling) fails :overflow
+}
+
+test "rounding agrees with the model at the edges" {
+  rounding = each(Round.all)
+  for a in samples.edge_fractions() {
+    expect model.to_ticks(a, 1, :floor) == a.floor()
+    for rate in samples.edge_integers() {
+      ticks = some(a.to_ticks(rate, rounding)) catch :overflow { none }
+      expect ticks == model.to_ticks(a, rate, rounding)
+    }
+  }
+}
