@@ -1,2 +1,78 @@
 # fraction
-Exact fractions for rhythm, as a Stet package. SPEC.md describes it, and NOTES.md lists its rules.
+Exact fractions for rhythm, as a Stet package. Sevenths inside fifths inside triplets don't fit a
+sequencer's tick grid, and their rounded lengths drift off the barline. Keep positions and lengths
+as Fractions, and they land on it exactly.
+
+A Fraction is two 64-bit words, always in lowest terms with a positive denominator. Each operation
+gives the exact answer, or fails with `:overflow` or `:division_by_zero`. It only overflows if the
+reduced answer doesn't fit. Arithmetic allocates nothing.
+
+## Using it
+Add this folder to your project with `stet add DIR rhythm/fraction`.
+
+```stet
+import rhythm/fraction { Fraction }
+
+fn main() {
+  bar = Fraction(4, 4)
+  note = bar.div(Fraction.whole(3)).div(Fraction.whole(5)).div(Fraction.whole(7))
+
+  var position = fraction.zero
+  for _ in 0..105 { position = position.add(note) }
+  Console.print("105 notes of {note} end at {position}")  // 105 notes of 1/105 end at 1
+
+  // Round a position when it's played, and never a length that will be added up.
+  Console.print("tick {position.to_ticks(3840)}")  // tick 3840
+
+  // A failure passes up to the caller, unless it's caught.
+  _ = note.div(Fraction.whole(1 << 60)) catch :overflow { Console.print("too fine") }  // too fine
+}
+```
+
+| Call | What it gives | How it can fail |
+|-|-|-|
+| `Fraction(n, d)` | n/d in lowest terms | `:division_by_zero`, or `:overflow` if -2^63 has to change sign |
+| `Fraction.whole(n)`, `fraction.zero`, `fraction.one` | A whole number | |
+| `a.numerator`, `a.denominator` | Its two Ints. The denominator is from 1 to 2^63 - 1 | |
+| `a.add(b)`, `a.sub(b)`, `a.mul(b)` | The exact answer | `:overflow` |
+| `a.div(b)` | The exact answer | `:division_by_zero`, `:overflow` |
+| `a == b`, `a.is_less_than(b)`, `a.compare(b)` | A Bool, a Bool, and -1, 0 or 1 | |
+| `a.floor()` | The whole number at or below it | |
+| `a.to_ticks(ticks_per_unit, rounding)` | Their product, rounded once. By default it's to the nearest, with ties to even | `:overflow` |
+| `"{a}"` | Text such as `-3/4` or `2`, which does allocate | |
+
+The failures are the cases of `fraction.Error`. A Fraction can be a Map's key. There's no `<`, so
+sort with `hits.sort_with((a, b) => a.is_less_than(b))`.
+
+## The demo
+    stet build demo/main.stet -o tmp/demo && tmp/demo
+
+It draws a bar of four rhythms, and shows where each ends with exact lengths and with rounded ones.
+demo/rhythm.stet is the core of a sequencer, and is short enough to start from.
+
+## Speed
+    stet build test/millions.stet -o tmp/millions && tmp/millions
+
+On one core of a 2 GHz Xeon, that places 5,250,000 hits and converts each to a sample in 0.2 s. An
+operation on numbers that fill their words takes about 110 ns.
+
+## What's proved
+These hold for every input.
+- No operation panics, and none allocates apart from printing.
+- A denominator is always positive.
+- Division by zero is reported exactly when the divisor, or the denominator that's given, is zero.
+  `Fraction(n, d)` never fails if d is positive.
+- `compare` and `is_less_than` give the true order, and `floor` gives the true floor.
+- `to_ticks` is less than one tick from the exact product, and only fails if that product is further
+  from zero than the largest Int.
+
+## What's only tested
+- Making, adding, subtracting, multiplying and dividing give the exact answer, in lowest terms, and
+  overflow only when that doesn't fit. That `==` goes by value follows from the lowest terms.
+- `to_ticks` rounds in the direction that's asked for.
+- The parts of a subdivided bar add back to that bar.
+
+The first two are compared with school arithmetic on integers of any size (tests/model.tests). The
+four operations are tried on every pair of 438 fractions at the limits of a word, on every pair
+of small ones, and on random pairs with large factors to cancel. The third is tested on generated
+tuplets, and on each of the 50,000 bars that are timed above.

@@ -200,7 +200,7 @@ inline fn from_magnitudes(is_negative: Bool, top: i128, bottom: i128) -> Fractio
   narrow(if is_negative { -top } else { top }, bottom)
 }
 
-// Overflow is only ever reported here, so this has to be given an answer that's already reduced.
+// This has to be given an answer that's already reduced, or it could report a false overflow.
 inline fn narrow(numerator: i128, denominator: i128) -> Fraction fails Error {
   require denominator > 0
 
