@@ -96,6 +96,8 @@ inline fn add_or_sub(a: Fraction, b: Fraction, subtracts: Bool) -> Fraction fail
 
   cancels = wide_gcd(total, shared)
   b_rest = b.denominator / cancels
+
+  // The denominator stays positive, since `shared` is no larger than the number that it divides.
   prove a_rest >= 1 by { quotient_bound(a.denominator, shared, 1) }
   narrow(wide_quotient(total, cancels), i128(a_rest) * b_rest)
 }
