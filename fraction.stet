@@ -156,11 +156,17 @@ pub fn Fraction.compare(self, other: Fraction) -> Int {
 }
 
 // Stands in for `<`, as in `hits.sort_with((a, b) => a.is_less_than(b))`.
-pub fn Fraction.is_less_than(self, other: Fraction) -> Bool {
+pub inline fn Fraction.is_less_than(self, other: Fraction) -> Bool {
   claim never allocates
-  claim result == (@compare(other) < 0)
+  tested claim result == (@compare(other) < 0)
 
-  i128(@numerator) * other.denominator < i128(other.numerator) * @denominator
+  // A search for the earliest hit waits on each answer in turn, and one word gives it soonest.
+  if @numerator.checked_mul(other.denominator) is some(left)
+      and other.numerator.checked_mul(@denominator) is some(right) {
+    return left < right
+  }
+
+  i128(@numerator) * other.denominator - i128(other.numerator) * @denominator < 0
 }
 
 // Sorting by `is_less_than` can't go round in a circle.
