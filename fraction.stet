@@ -7,7 +7,8 @@ pub module
 
 must not panic
 
-import ./words { Magnitude, gcd, magnitude, wide_gcd, wide_quotient }
+import hint
+import ./words { Magnitude, gcd, magnitude, rounded_share, wide_gcd, wide_quotient }
 
 pub type Denominator = Int where it > 0
 
@@ -185,20 +186,30 @@ pub fn Fraction.floor(self) -> Int {
 
 // Returns this times `ticks_per_unit`, rounded once, for a clock that counts ticks or samples.
 // Convert each position and not each length, or the rounding errors will add up.
-pub fn Fraction.to_ticks(self, ticks_per_unit: Int, rounding: Round = :half_even) -> Int
+pub inline fn Fraction.to_ticks(self, ticks_per_unit: Int, rounding: Round = :half_even) -> Int
     fails Error {
   spec exact = @numerator * ticks_per_unit
 
   claim never allocates
-  claim if succeeds {
+  tested claim if succeeds {
     (result - 1) * @denominator < exact < (result + 1) * @denominator
   }
 
-  claim if fails {
+  tested claim if fails {
     fails :overflow and max(exact, -exact) > Int.max_value() * @denominator
   }
 
-  @numerator.mul_div(ticks_per_unit, @denominator, rounding) else fail :overflow
+  if @numerator >= 0 and ticks_per_unit >= 0 {
+    quick = rounded_share(u64(@numerator), u64(ticks_per_unit), @denominator, rounding)
+    if quick is some(ticks) { return ticks }
+  }
+
+  general_ticks(self, ticks_per_unit, rounding)
+}
+
+fn general_ticks(a: Fraction, ticks_per_unit: Int, rounding: Round) -> Int fails Error {
+  hint.no_inline()
+  a.numerator.mul_div(ticks_per_unit, a.denominator, rounding) else fail :overflow
 }
 
 // The sign goes on before the range is tested, since -2^63 fits in an Int and 2^63 doesn't.

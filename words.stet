@@ -49,6 +49,28 @@ pub inline fn wide_quotient(wide: i128, divisor: Int) -> i128 {
   if Int.of(wide) is some(short) { i128(short / divisor) } else { wide / divisor }
 }
 
+// Returns a * b / divisor, rounded once, or none if that might not fit in an Int. It takes one
+// division however wide the product is, and no branch depends on which way it rounds.
+pub inline fn rounded_share(a: u64, b: u64, divisor: Int, rounding: Round) -> Int? {
+  require divisor > 0
+
+  by = u64(divisor)
+  high = a.mul_high(b)
+  if high >= by { return none }
+  (quotient, rest) = high.div_wide(a *% b, by)
+  if quotient >= u64(Int.max_value()) { return none }
+
+  rounds_up = match rounding {
+    :down | :floor => false
+    :up | :ceiling => rest > 0
+    :half_up => 2 * rest >= by
+    :half_down => 2 * rest > by
+    :half_even => 2 * rest + (quotient & 1) > by
+  }
+
+  Int(quotient) + Int(rounds_up)
+}
+
 // The absolute value of an Int. It's a u64 so that even the most negative Int's fits.
 pub type Magnitude = u64 where it <= 1 << 63
 

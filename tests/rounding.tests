@@ -4,6 +4,13 @@ import ./samples
 
 const least = Int.min_value()
 
+fn expect_true_ticks(a: Fraction, rate: Int) {
+  for rounding in Round.all {
+    ticks = some(a.to_ticks(rate, rounding)) catch :overflow { none }
+    expect ticks == model.to_ticks(a, rate, rounding)
+  }
+}
+
 test "a pickup note falls in the bar before bar 0" {
   expect Fraction(7, 4).floor() == 1
   expect Fraction(-1, 8).floor() == -1
@@ -26,12 +33,19 @@ test "ticks overflow only if the rounded answer doesn't fit" {
 }
 
 test "rounding agrees with the model at the edges" {
-  rounding = each(Round.all)
   for a in samples.edge_fractions() {
     expect model.to_ticks(a, 1, :floor) == a.floor()
-    for rate in samples.edge_integers() {
-      ticks = some(a.to_ticks(rate, rounding)) catch :overflow { none }
-      expect ticks == model.to_ticks(a, rate, rounding)
-    }
+    for rate in samples.edge_integers() { expect_true_ticks(a, rate) }
   }
+}
+
+// Many of these are ties, above both odd and even ticks.
+test "rounding agrees with the model on small fractions" {
+  for a in samples.small_fractions() {
+    for rate in -8..=8 { expect_true_ticks(a, rate) }
+  }
+}
+
+test "rounding agrees with the model on random fractions" (seed: Int) {
+  samples.each_random_pair(seed, (a, b) => expect_true_ticks(a, b.numerator))
 }
