@@ -8,7 +8,8 @@ pub module
 must not panic
 
 import hint
-import ./words { Magnitude, gcd, magnitude, rounded_share, wide_gcd, wide_quotient }
+import ./odd { Odd, odd_part }
+import ./words { Magnitude, gcd, magnitude, rounded_share }
 
 pub type Denominator = Int where it > 0
 
@@ -64,7 +65,7 @@ pub fn Fraction.new(numerator: Int, denominator: Int) -> Fraction fails Error {
 
 pub fn Fraction.add(self, other: Fraction) -> Fraction fails Error {
   claim never allocates
-  claim if fails { fails :overflow }
+  tested claim if fails { fails :overflow }
   tested claim if succeeds {
     result.numerator * @denominator * other.denominator
       == (@numerator * other.denominator + other.numerator * @denominator) * result.denominator
@@ -75,7 +76,7 @@ pub fn Fraction.add(self, other: Fraction) -> Fraction fails Error {
 
 pub fn Fraction.sub(self, other: Fraction) -> Fraction fails Error {
   claim never allocates
-  claim if fails { fails :overflow }
+  tested claim if fails { fails :overflow }
   tested claim if succeeds {
     result.numerator * @denominator * other.denominator
       == (@numerator * other.denominator - other.numerator * @denominator) * result.denominator
@@ -89,18 +90,21 @@ pub fn Fraction.sub(self, other: Fraction) -> Fraction fails Error {
 // denominator, the total can only cancel with the factor that the two denominators share, so no
 // 128-bit number needs the binary loop.
 inline fn add_or_sub(a: Fraction, b: Fraction, subtracts: Bool) -> Fraction fails Error {
-  shared = Int(gcd(u64(a.denominator), u64(b.denominator)))
-  a_rest = a.denominator / shared
-  left = i128(a.numerator) * (b.denominator / shared)
+  a_odd = odd_part(u64(a.denominator))
+  b_odd = odd_part(u64(b.denominator))
+  shared = Odd(min(a_odd, b_odd)).gcd(max(a_odd, b_odd))
+  shared_twos = (a.denominator | b.denominator).trailing_zeros()
+  a_rest = shared.divide(a.denominator >> shared_twos)
+  left = i128(a.numerator) * shared.divide(b.denominator >> shared_twos)
   right = i128(b.numerator) * a_rest
   total = if subtracts { left - right } else { left + right }
 
-  cancels = wide_gcd(total, shared)
-  b_rest = b.denominator / cancels
-
-  // The denominator stays positive, since `shared` is no larger than the number that it divides.
-  prove a_rest >= 1 by { quotient_bound(a.denominator, shared, 1) }
-  narrow(wide_quotient(total, cancels), i128(a_rest) * b_rest)
+  cancels = shared.wide_gcd(total)
+  twos = min(shared_twos, Int.wrap(total).trailing_zeros())
+  Fraction {
+    numerator: cancels.divide_wide(total >> twos) else fail :overflow,
+    denominator: cancels.divide(b.denominator >> twos).checked_mul(a_rest) else fail :overflow,
+  }
 }
 
 pub fn Fraction.mul(self, other: Fraction) -> Fraction fails Error {

@@ -32,23 +32,6 @@ pub fn gcd(a: u64, b: u64) -> u64 {
   x << shared_twos
 }
 
-// Returns the greatest common divisor of a 128-bit number and a word. Here and in `wide_quotient`,
-// a number that fits in one word is spared the slower 128-bit division.
-pub inline fn wide_gcd(wide: i128, n: Int) -> Int {
-  require n > 0
-  claim 1 <= result <= n
-
-  short = Int.of(wide) else { Int(wide % n) }
-  Int(gcd(magnitude(short), u64(n)))
-}
-
-pub inline fn wide_quotient(wide: i128, divisor: Int) -> i128 {
-  require divisor > 0
-  claim result == wide / divisor
-
-  if Int.of(wide) is some(short) { i128(short / divisor) } else { wide / divisor }
-}
-
 // Returns a * b / divisor, rounded once, or none if that might not fit in an Int. It takes one
 // division however wide the product is, and no branch depends on which way it rounds.
 pub inline fn rounded_share(a: u64, b: u64, divisor: Int, rounding: Round) -> Int? {
@@ -75,7 +58,9 @@ pub inline fn rounded_share(a: u64, b: u64, divisor: Int, rounding: Round) -> In
 pub type Magnitude = u64 where it <= 1 << 63
 
 pub fn magnitude(n: Int) -> Magnitude {
-  claim result == max(n, -n)
+  tested claim result == max(n, -n)
 
-  if n < 0 { 0 -% u64.wrap(n) } else { u64(n) }
+  // This takes no branch, since the signs of differences are hard to predict.
+  sign = u64.wrap(n >> 63)
+  (u64.wrap(n) ^ sign) -% sign
 }

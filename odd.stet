@@ -1,0 +1,111 @@
+// Odd numbers as divisors, with no division instruction. The binary algorithm takes the twos out by
+// shifting, so these are all that it has left to work on.
+import ./words { gcd, magnitude }
+
+// The binary algorithm's answers are kept in a table for the odd numbers below this. It takes
+// 64 KB, and each doubling of the limit would make it four times as large.
+const small_limit = 512
+const rows = small_limit / 2
+
+// An odd number, and its inverse modulo 2^64. Multiplying by that divides any multiple exactly.
+pub type Odd { pub readonly value: u64, inverse: u64 }
+
+// The odd number 2 * i + 1 has its inverse at i.
+const small_inverses: [u64; rows] = list_inverses()
+
+fn list_inverses() -> [u64; rows] {
+  var inverses = [u64(0); rows]
+  for row in 0..rows {
+    // An odd number is its own inverse to three bits, and each of Newton's steps doubles that.
+    value = u64(2 * row + 1)
+    inverses[row] = value
+    for _ in 0..5 { inverses[row] *%= 2 -% value *% inverses[row] }
+  }
+
+  inverses
+}
+
+// The odd number 2 * i + 1 has a row that starts at i * i, with its greatest common divisor with
+// each number below it. Those are odd too, so they're halved to fit a byte.
+const small_gcds: [u8; rows * rows] = list_gcds()
+
+fn list_gcds() -> [u8; rows * rows] {
+  var halves = [u8(0); rows * rows]
+  for row in 0..rows {
+    for n in 0..=2 * row {
+      halves[row * row + n] = u8(gcd(u64(n), u64(2 * row + 1)) / 2)
+    }
+  }
+
+  halves
+}
+
+pub inline fn odd_part(n: u64) -> u64 {
+  require n > 0
+
+  n >> n.trailing_zeros()
+}
+
+// The value has to be odd, here and in `small`.
+pub inline fn Odd.new(value: u64) -> Odd {
+  // The table gives the inverse's low 9 bits. These are Newton's steps again, arranged so that the
+  // two products in each can run at once.
+  var inverse = small_inverses[Int(value / 2 % rows)]
+  var error = 1 -% value *% inverse
+  for _ in 0..3 { (inverse, error) = (inverse *% (1 +% error), error *% error) }
+  Odd { value, inverse }
+}
+
+// Returns none if the number is too large for the tables.
+pub inline fn Odd.small(value: u64) -> Odd? {
+  if value < small_limit { Odd { value, inverse: small_inverses[Int(value / 2)] } } else { none }
+}
+
+// Returns a number below this one that shares the same factors with it as n does, which is
+// -n / 2^64 modulo this. That's 64 of the binary algorithm's subtractions and halvings at once.
+inline fn Odd.residue(self, n: u64) -> u64 { (n *% @inverse).mul_high(@value) }
+
+// Returns the greatest common divisor with n, for an Odd that's small.
+pub inline fn Odd.small_gcd(self, n: u64) -> Odd {
+  require @value < small_limit
+
+  row = @value / 2
+  half = small_gcds[Int(row * row + @residue(n))]
+  Odd { value: 2 * u64(half) + 1, inverse: small_inverses[half] }
+}
+
+// Returns the greatest common divisor with n. The binary loop only runs until the table can finish.
+pub inline fn Odd.gcd(self, n: u64) -> Odd {
+  rest = @residue(n)
+  if rest == 0 { return self }
+
+  var x = @value, y = odd_part(min(rest, @value - rest))
+  loop {
+    decreases max(x, y)
+
+    if Odd.small(y) is some(small) { return small.small_gcd(x) }
+    if x == y { return Odd(x) }
+    twos = (x -% y).trailing_zeros()
+    (x, y) = (min(x, y), (max(x, y) - min(x, y)) >> twos)
+  }
+}
+
+pub inline fn Odd.wide_gcd(self, n: i128) -> Odd {
+  // The low word is -2^64 times its residue, so that can be taken from the high word instead.
+  short = if Int.of(n) is some(word) {
+    magnitude(word)
+  } else {
+    u64(((n >> 64) - @residue(u64.wrap(n))).abs())
+  }
+
+  @gcd(short)
+}
+
+// Returns n divided by this, which has to be one of its factors.
+pub inline fn Odd.divide(self, n: Int) -> Int { n *% Int.wrap(@inverse) }
+
+// The same for two words. It returns none if the quotient doesn't fit in one.
+pub inline fn Odd.divide_wide(self, n: i128) -> Int? {
+  quotient = @divide(Int.wrap(n))
+  if i128(quotient) * @value == n { quotient } else { none }
+}
