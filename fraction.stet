@@ -63,7 +63,7 @@ pub fn Fraction.new(numerator: Int, denominator: Int) -> Fraction fails Error {
   from_magnitudes(is_negative, magnitude(numerator) / shared, magnitude(denominator) / shared)
 }
 
-pub fn Fraction.add(self, other: Fraction) -> Fraction fails Error {
+pub inline fn Fraction.add(self, other: Fraction) -> Fraction fails Error {
   claim never allocates
   tested claim if fails { fails :overflow }
   tested claim if succeeds {
@@ -71,10 +71,10 @@ pub fn Fraction.add(self, other: Fraction) -> Fraction fails Error {
       == (@numerator * other.denominator + other.numerator * @denominator) * result.denominator
   }
 
-  add_or_sub(self, other, subtracts: false)
+  quick_sum(self, other, subtracts: false) else general_sum(self, other, subtracts: false)
 }
 
-pub fn Fraction.sub(self, other: Fraction) -> Fraction fails Error {
+pub inline fn Fraction.sub(self, other: Fraction) -> Fraction fails Error {
   claim never allocates
   tested claim if fails { fails :overflow }
   tested claim if succeeds {
@@ -83,13 +83,44 @@ pub fn Fraction.sub(self, other: Fraction) -> Fraction fails Error {
   }
 
   // Adding the negation would report a false overflow when other's numerator is -2^63.
-  add_or_sub(self, other, subtracts: true)
+  quick_sum(self, other, subtracts: true) else general_sum(self, other, subtracts: true)
+}
+
+// Gives general_sum's answer with no loop, or none if the numbers are too large for that. Every
+// value has to fit in a word, and one denominator has to have a small odd part.
+inline fn quick_sum(a: Fraction, b: Fraction, subtracts: Bool) -> Fraction? {
+  a_odd = odd_part(u64(a.denominator))
+  b_odd = odd_part(u64(b.denominator))
+  smaller = try Odd.small(min(a_odd, b_odd))
+  larger = max(a_odd, b_odd)
+
+  // When a length is added to a position, one odd part nearly always divides the other, and a
+  // branch is quicker than the table. For the gap between two voices, it would be mispredicted.
+  shared = if not subtracts and smaller.divides(larger) {
+    smaller
+  } else {
+    smaller.small_gcd(larger)
+  }
+
+  // These don't use `shared`, so they needn't wait for it.
+  left = try a.numerator.checked_mul(b.denominator)
+  right = try b.numerator.checked_mul(a.denominator)
+  top = try if subtracts { left.checked_sub(right) } else { left.checked_add(right) }
+  bottom = try a.denominator.checked_mul(b.denominator)
+  twos = (top | bottom).trailing_zeros()
+
+  cancels = shared.small_gcd(shared.divide_magnitude(magnitude(top)))
+  Fraction {
+    numerator: cancels.divide(shared.divide(top >> twos)),
+    denominator: cancels.divide(shared.divide(bottom >> twos)),
+  }
 }
 
 // This is Knuth's method (The Art of Computer Programming, 4.5.1). Over the least common
 // denominator, the total can only cancel with the factor that the two denominators share, so no
 // 128-bit number needs the binary loop.
-inline fn add_or_sub(a: Fraction, b: Fraction, subtracts: Bool) -> Fraction fails Error {
+fn general_sum(a: Fraction, b: Fraction, subtracts: Bool) -> Fraction fails Error {
+  hint.no_inline()
   a_odd = odd_part(u64(a.denominator))
   b_odd = odd_part(u64(b.denominator))
   shared = Odd(min(a_odd, b_odd)).gcd(max(a_odd, b_odd))

@@ -65,6 +65,8 @@ pub inline fn Odd.small(value: u64) -> Odd? {
 // -n / 2^64 modulo this. That's 64 of the binary algorithm's subtractions and halvings at once.
 inline fn Odd.residue(self, n: u64) -> u64 { (n *% @inverse).mul_high(@value) }
 
+pub inline fn Odd.divides(self, n: u64) -> Bool { @residue(n) == 0 }
+
 // Returns the greatest common divisor with n, for an Odd that's small.
 pub inline fn Odd.small_gcd(self, n: u64) -> Odd {
   require @value < small_limit
@@ -103,6 +105,8 @@ pub inline fn Odd.wide_gcd(self, n: i128) -> Odd {
 
 // Returns n divided by this, which has to be one of its factors.
 pub inline fn Odd.divide(self, n: Int) -> Int { n *% Int.wrap(@inverse) }
+
+pub inline fn Odd.divide_magnitude(self, n: u64) -> u64 { n *% @inverse }
 
 // The same for two words. It returns none if the quotient doesn't fit in one.
 pub inline fn Odd.divide_wide(self, n: i128) -> Int? {

@@ -56,6 +56,17 @@ test "sums agree with the model on random fractions" (seed: Int) {
   samples.each_random_pair(seed, (a, b) => expect_true_sums(a, b))
 }
 
+test "sums agree with the model where the tables end" {
+  near = samples.fractions_near_the_tables_limit()
+  for a in near {
+    for b in near { expect_true_sums(a, b) }
+  }
+}
+
+test "sums agree with the model on nested tuplets" (seed: Int) {
+  samples.each_musical_pair(seed, (a, b) => expect_true_sums(a, b))
+}
+
 // The first step often makes a large denominator, most of which the second has to cancel.
 test "what was added can always be taken away again" (seed: Int) {
   samples.each_random_pair(seed, (a, b) => {

@@ -36,6 +36,27 @@ pub fn small_fractions() -> List<Fraction> {
   all_fractions(List.filled_by(17, i => i - 8), List.filled_by(8, i => i + 1))
 }
 
+// Their odd parts are on both sides of 512, where the package's tables end.
+pub fn fractions_near_the_tables_limit() -> List<Fraction> {
+  parts: List<Int> = [
+    1,
+    7,
+    73,
+    171,
+    509,
+    511,
+    512,
+    513,
+    515,
+    1022,
+    1026,
+    1533,
+    511 * 513,
+    511 << 24,
+  ]
+  all_fractions(parts + [0, -3, -511, -513], parts)
+}
+
 fn all_fractions(numerators: [Int], denominators: [Int]) -> List<Fraction> {
   var found = Set<Fraction>()
   for n in numerators {
@@ -58,6 +79,30 @@ pub fn each_random_pair<E>(seed: Int, visit: fn(Fraction, Fraction) fails E) fai
     visit(with_factors(edit rng, factor, 1), with_factors(edit rng, 1, factor))
     visit(with_factors(edit rng, factor, 1), with_factors(edit rng, factor, 1))
   }
+}
+
+// Calls `visit` with pairs such as a score has, whose denominators are products of tuplets, and so
+// have many small factors in common. They're nested from 0 to 11 deep.
+pub fn each_musical_pair<E>(seed: Int, visit: fn(Fraction, Fraction) fails E) fails E {
+  var rng = random.new(seed)
+  for _ in 0..50 {
+    shared = tuplets(edit rng, 8)
+    a = with_denominator(edit rng, shared * tuplets(edit rng, 3))
+    b = with_denominator(edit rng, shared * tuplets(edit rng, 3))
+    visit(a, b)
+    visit(a, over(tuplets(edit rng, 6), tuplets(edit rng, 6)))
+  }
+}
+
+fn tuplets(edit rng: random.Rng, max_depth: Int) -> Int {
+  var product = 1
+  for _ in 0..rng.below(max_depth + 1) { product *= 2 + rng.below(12) }
+  product
+}
+
+fn with_denominator(edit rng: random.Rng, denominator: Int) -> Fraction {
+  sign = if rng.below(2) == 0 { 1 } else { -1 }
+  over(sign * positive(edit rng, 1 + rng.below(63)), denominator)
 }
 
 // Returns a random multiple of `top` over a random multiple of `bottom`.
