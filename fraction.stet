@@ -8,7 +8,7 @@ pub module
 must not panic
 
 import hint
-import ./odd { Odd, odd_part }
+import ./odd { Odd, odd_part, small_common_factor }
 import ./words { Magnitude, gcd, magnitude, rounded_share }
 
 pub type Denominator = Int where it > 0
@@ -49,15 +49,35 @@ pub fn Fraction.whole(n: Int) -> Fraction {
 
 // Returns numerator / denominator in lowest terms. Either may be negative. `Fraction(3, 4)` is
 // short for this.
-pub fn Fraction.new(numerator: Int, denominator: Int) -> Fraction fails Error {
+pub inline fn Fraction.new(numerator: Int, denominator: Int) -> Fraction fails Error {
   claim never allocates
-  claim (fails :division_by_zero) == (denominator == 0)
-  claim if denominator > 0 { succeeds }
+  tested claim (fails :division_by_zero) == (denominator == 0)
+  tested claim if denominator > 0 { succeeds }
   tested claim if succeeds {
     result.numerator * denominator == numerator * result.denominator
   }
 
   if denominator == 0 { fail :division_by_zero }
+  quick_new(numerator, denominator) else general_new(numerator, denominator)
+}
+
+inline fn quick_new(numerator: Int, denominator: Int) -> Fraction? {
+  if denominator <= 0 { return none }
+
+  // This reads no table, so the compiler can work out a ratio such as `Fraction(3, 4)` by itself.
+  if denominator.is_power_of_two() or numerator.is_power_of_two() {
+    twos = (numerator | denominator).trailing_zeros()
+    return Fraction { numerator: numerator >> twos, denominator: denominator >> twos }
+  }
+
+  shared = try small_common_factor(numerator, denominator)
+  Fraction { numerator: shared.divide(numerator), denominator: shared.divide(denominator) }
+}
+
+fn general_new(numerator: Int, denominator: Int) -> Fraction fails Error {
+  require denominator != 0
+
+  hint.no_inline()
   shared = gcd(magnitude(numerator), magnitude(denominator))
   is_negative = (numerator < 0) != (denominator < 0)
   from_magnitudes(is_negative, magnitude(numerator) / shared, magnitude(denominator) / shared)
@@ -138,42 +158,59 @@ fn general_sum(a: Fraction, b: Fraction, subtracts: Bool) -> Fraction fails Erro
   }
 }
 
-pub fn Fraction.mul(self, other: Fraction) -> Fraction fails Error {
+pub inline fn Fraction.mul(self, other: Fraction) -> Fraction fails Error {
   claim never allocates
-  claim if fails { fails :overflow }
+  tested claim if fails { fails :overflow }
   tested claim if succeeds {
     result.numerator * @denominator * other.denominator
       == @numerator * other.numerator * result.denominator
   }
 
-  @scale(other.numerator < 0, magnitude(other.numerator), u64(other.denominator))
+  if quick_product(self, other.numerator, other.denominator) is some(product) { return product }
+  general_product(self, other.numerator < 0, magnitude(other.numerator), u64(other.denominator))
 }
 
-pub fn Fraction.div(self, other: Fraction) -> Fraction fails Error {
+pub inline fn Fraction.div(self, other: Fraction) -> Fraction fails Error {
   claim never allocates
-  claim (fails :division_by_zero) == (other.numerator == 0)
+  tested claim (fails :division_by_zero) == (other.numerator == 0)
   tested claim if succeeds {
     result.numerator * @denominator * other.numerator
       == @numerator * other.denominator * result.denominator
   }
 
-  // The reciprocal stays in magnitudes, since as a Fraction it may not fit when the quotient does.
   if other.numerator == 0 { fail :division_by_zero }
-  @scale(other.numerator < 0, u64(other.denominator), magnitude(other.numerator))
+  if quick_product(self, other.denominator, other.numerator) is some(quotient) { return quotient }
+
+  // The reciprocal stays in magnitudes, since as a Fraction it may not fit when the quotient does.
+  general_product(self, other.numerator < 0, u64(other.denominator), magnitude(other.numerator))
+}
+
+// Multiplies by top / bottom, which is in lowest terms, canceling crosswise as general_product
+// does. It returns none unless bottom is positive, the tables have both factors, and the answer
+// fits.
+inline fn quick_product(a: Fraction, top: Int, bottom: Int) -> Fraction? {
+  if bottom <= 0 { return none }
+  falling = try small_common_factor(a.numerator, bottom)
+  rising = try small_common_factor(a.denominator, top)
+  Fraction {
+    numerator: try falling.divide(a.numerator).checked_mul(rising.divide(top)),
+    denominator: try rising.divide(a.denominator).checked_mul(falling.divide(bottom)),
+  }
 }
 
 // Multiplies by top / bottom, which is in lowest terms, or by its negation. Once each numerator has
 // been canceled with the opposite denominator, the product is in lowest terms too.
-inline fn Fraction.scale(self, negates: Bool, top: Magnitude, bottom: Magnitude) -> Fraction
+fn general_product(a: Fraction, negates: Bool, top: Magnitude, bottom: Magnitude) -> Fraction
     fails Error {
   require bottom > 0
 
-  own_top = magnitude(@numerator)
-  own_bottom = u64(@denominator)
+  hint.no_inline()
+  own_top = magnitude(a.numerator)
+  own_bottom = u64(a.denominator)
   falling = gcd(own_top, bottom)
   rising = gcd(top, own_bottom)
   from_magnitudes(
-    (@numerator < 0) != negates,
+    (a.numerator < 0) != negates,
     i128(own_top / falling) * (top / rising),
     i128(own_bottom / rising) * (bottom / falling),
   )

@@ -113,3 +113,22 @@ pub inline fn Odd.divide_wide(self, n: i128) -> Int? {
   quotient = @divide(Int.wrap(n))
   if i128(quotient) * @value == n { quotient } else { none }
 }
+
+// A common factor, as the twos to shift out and the odd number that's left.
+pub type Factor { twos: Int where 0 <= it < 64, odd: Odd }
+
+// Returns the greatest common divisor, or none unless a or b has an odd part that's small. It tries
+// b first, so pass a ratio's part there, and the compiler can use what it knows of it.
+pub inline fn small_common_factor(a: Int, b: Int) -> Factor? {
+  if b == 1 { return Factor { twos: 0, odd: Odd { value: 1, inverse: 1 } } }
+  small_factor_of(b, a) else small_factor_of(a, b)
+}
+
+inline fn small_factor_of(n: Int, other: Int) -> Factor? {
+  if n == 0 { return none }
+  small = try Odd.small(odd_part(magnitude(n)))
+  Factor { twos: (n | other).trailing_zeros(), odd: small.small_gcd(magnitude(other)) }
+}
+
+// Returns n divided by this, which has to be one of its factors.
+pub inline fn Factor.divide(self, n: Int) -> Int { @odd.divide(n >> @twos) }

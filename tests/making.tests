@@ -46,3 +46,12 @@ test "new agrees with the model at the edges" {
 test "new agrees with the model on any integers" (n: Int, d: Int) {
   expect outcome(() => Fraction(n, d)) == model.new(n, d)
 }
+
+test "new agrees with the model where the tables end" {
+  for d in 1..1100 {
+    for n in [0, 6, -105, 511, 513, 1024, 720_720, least] {
+      expect outcome(() => Fraction(n, d)) == model.new(n, d)
+      expect outcome(() => Fraction(d, n)) == model.new(d, n)
+    }
+  }
+}

@@ -58,6 +58,17 @@ test "products agree with the model on random fractions" (seed: Int) {
   samples.each_random_pair(seed, (a, b) => expect_true_products(a, b))
 }
 
+test "products agree with the model where the tables end" {
+  near = samples.fractions_near_the_tables_limit()
+  for a in near {
+    for b in near { expect_true_products(a, b) }
+  }
+}
+
+test "products agree with the model on nested tuplets" (seed: Int) {
+  samples.each_musical_pair(seed, (a, b) => expect_true_products(a, b))
+}
+
 test "a division can always be multiplied back" (seed: Int) {
   samples.each_random_pair(seed, (a, b) => {
     quotient = a.div(b) catch :overflow { return }
