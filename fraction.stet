@@ -2,14 +2,18 @@
 //
 // Each operation gives the exact answer in lowest terms, or fails. It fails with :overflow only if
 // that reduced answer doesn't fit, and never because of a value along the way.
+//
+// An operation first tries a `quick_` function, which is inlined and has no loop. If that returns
+// none, a `general_` one takes over, and only those report an overflow. The quick ones test that a
+// denominator is positive, though it always is, so that no caller has to prove it again.
 
 pub module
 
 must not panic
 
 import hint
-import ./odd { Odd, odd_part, small_common_factor }
-import ./words { Magnitude, gcd, magnitude, rounded_share }
+import ./odd { Odd, odd_part, shared_twos, small_common_factor }
+import ./words { Magnitude, gcd, magnitude, rounded_share, wide_product }
 
 pub type Denominator = Int where it > 0
 
@@ -51,8 +55,8 @@ pub fn Fraction.whole(n: Int) -> Fraction {
 // short for this.
 pub inline fn Fraction.new(numerator: Int, denominator: Int) -> Fraction fails Error {
   claim never allocates
-  tested claim (fails :division_by_zero) == (denominator == 0)
-  tested claim if denominator > 0 { succeeds }
+  claim (fails :division_by_zero) == (denominator == 0)
+  claim if denominator > 0 { succeeds }
   tested claim if succeeds {
     result.numerator * denominator == numerator * result.denominator
   }
@@ -66,12 +70,15 @@ inline fn quick_new(numerator: Int, denominator: Int) -> Fraction? {
 
   // This reads no table, so the compiler can work out a ratio such as `Fraction(3, 4)` by itself.
   if denominator.is_power_of_two() or numerator.is_power_of_two() {
-    twos = (numerator | denominator).trailing_zeros()
+    twos = shared_twos(numerator, denominator)
     return Fraction { numerator: numerator >> twos, denominator: denominator >> twos }
   }
 
   shared = try small_common_factor(numerator, denominator)
-  Fraction { numerator: shared.divide(numerator), denominator: shared.divide(denominator) }
+  Fraction {
+    numerator: shared.divide(numerator),
+    denominator: try Denominator.of(shared.divide(denominator)),
+  }
 }
 
 fn general_new(numerator: Int, denominator: Int) -> Fraction fails Error {
@@ -85,7 +92,7 @@ fn general_new(numerator: Int, denominator: Int) -> Fraction fails Error {
 
 pub inline fn Fraction.add(self, other: Fraction) -> Fraction fails Error {
   claim never allocates
-  tested claim if fails { fails :overflow }
+  claim if fails { fails :overflow }
   tested claim if succeeds {
     result.numerator * @denominator * other.denominator
       == (@numerator * other.denominator + other.numerator * @denominator) * result.denominator
@@ -96,7 +103,7 @@ pub inline fn Fraction.add(self, other: Fraction) -> Fraction fails Error {
 
 pub inline fn Fraction.sub(self, other: Fraction) -> Fraction fails Error {
   claim never allocates
-  tested claim if fails { fails :overflow }
+  claim if fails { fails :overflow }
   tested claim if succeeds {
     result.numerator * @denominator * other.denominator
       == (@numerator * other.denominator - other.numerator * @denominator) * result.denominator
@@ -126,13 +133,13 @@ inline fn quick_sum(a: Fraction, b: Fraction, subtracts: Bool) -> Fraction? {
   left = try a.numerator.checked_mul(b.denominator)
   right = try b.numerator.checked_mul(a.denominator)
   top = try if subtracts { left.checked_sub(right) } else { left.checked_add(right) }
-  bottom = try a.denominator.checked_mul(b.denominator)
-  twos = (top | bottom).trailing_zeros()
+  bottom = try Denominator.of(try a.denominator.checked_mul(b.denominator))
+  twos = shared_twos(top, bottom)
 
   cancels = shared.small_gcd(shared.divide_magnitude(magnitude(top)))
   Fraction {
     numerator: cancels.divide(shared.divide(top >> twos)),
-    denominator: cancels.divide(shared.divide(bottom >> twos)),
+    denominator: try Denominator.of(cancels.divide(shared.divide(bottom >> twos))),
   }
 }
 
@@ -144,14 +151,20 @@ fn general_sum(a: Fraction, b: Fraction, subtracts: Bool) -> Fraction fails Erro
   a_odd = odd_part(u64(a.denominator))
   b_odd = odd_part(u64(b.denominator))
   shared = Odd(min(a_odd, b_odd)).gcd(max(a_odd, b_odd))
-  shared_twos = (a.denominator | b.denominator).trailing_zeros()
-  a_rest = shared.divide(a.denominator >> shared_twos)
-  left = i128(a.numerator) * shared.divide(b.denominator >> shared_twos)
-  right = i128(b.numerator) * a_rest
+  most_twos = shared_twos(a.denominator, b.denominator)
+  proof odd.divides_shifted(a.denominator, most_twos, shared.value)
+  proof odd.divides_shifted(b.denominator, most_twos, shared.value)
+  a_rest = shared.divide(a.denominator >> most_twos)
+  b_rest = shared.divide(b.denominator >> most_twos)
+  left = wide_product(a.numerator, b_rest)
+  right = wide_product(b.numerator, a_rest)
   total = if subtracts { left - right } else { left + right }
 
   cancels = shared.wide_gcd(total)
-  twos = min(shared_twos, Int.wrap(total).trailing_zeros())
+  twos = min(most_twos, Int.wrap(total).trailing_zeros())
+  proof odd.factor_of_factor(cancels.value, shared.value, b_odd)
+  proof odd.divides_shifted(b.denominator, twos, cancels.value)
+  prove cancels.divide(b.denominator >> twos) >= 1
   Fraction {
     numerator: cancels.divide_wide(total >> twos) else fail :overflow,
     denominator: cancels.divide(b.denominator >> twos).checked_mul(a_rest) else fail :overflow,
@@ -160,7 +173,7 @@ fn general_sum(a: Fraction, b: Fraction, subtracts: Bool) -> Fraction fails Erro
 
 pub inline fn Fraction.mul(self, other: Fraction) -> Fraction fails Error {
   claim never allocates
-  tested claim if fails { fails :overflow }
+  claim if fails { fails :overflow }
   tested claim if succeeds {
     result.numerator * @denominator * other.denominator
       == @numerator * other.numerator * result.denominator
@@ -172,7 +185,7 @@ pub inline fn Fraction.mul(self, other: Fraction) -> Fraction fails Error {
 
 pub inline fn Fraction.div(self, other: Fraction) -> Fraction fails Error {
   claim never allocates
-  tested claim (fails :division_by_zero) == (other.numerator == 0)
+  claim (fails :division_by_zero) == (other.numerator == 0)
   tested claim if succeeds {
     result.numerator * @denominator * other.numerator
       == @numerator * other.denominator * result.denominator
@@ -192,10 +205,9 @@ inline fn quick_product(a: Fraction, top: Int, bottom: Int) -> Fraction? {
   if bottom <= 0 { return none }
   falling = try small_common_factor(a.numerator, bottom)
   rising = try small_common_factor(a.denominator, top)
-  Fraction {
-    numerator: try falling.divide(a.numerator).checked_mul(rising.divide(top)),
-    denominator: try rising.divide(a.denominator).checked_mul(falling.divide(bottom)),
-  }
+  numerator = try falling.divide(a.numerator).checked_mul(rising.divide(top))
+  denominator = try rising.divide(a.denominator).checked_mul(falling.divide(bottom))
+  Fraction { numerator, denominator: try Denominator.of(denominator) }
 }
 
 // Multiplies by top / bottom, which is in lowest terms, or by its negation. Once each numerator has
@@ -231,7 +243,7 @@ pub fn Fraction.compare(self, other: Fraction) -> Int {
 // Stands in for `<`, as in `hits.sort_with((a, b) => a.is_less_than(b))`.
 pub inline fn Fraction.is_less_than(self, other: Fraction) -> Bool {
   claim never allocates
-  tested claim result == (@compare(other) < 0)
+  claim result == (@compare(other) < 0)
 
   // A search for the earliest hit waits on each answer in turn, and one word gives it soonest.
   if @numerator.checked_mul(other.denominator) is some(left)
@@ -263,11 +275,11 @@ pub inline fn Fraction.to_ticks(self, ticks_per_unit: Int, rounding: Round = :ha
   spec exact = @numerator * ticks_per_unit
 
   claim never allocates
-  tested claim if succeeds {
+  claim if succeeds {
     (result - 1) * @denominator < exact < (result + 1) * @denominator
   }
 
-  tested claim if fails {
+  claim if fails {
     fails :overflow and max(exact, -exact) > Int.max_value() * @denominator
   }
 

@@ -1,5 +1,7 @@
 // Odd numbers as divisors, with no division instruction. The binary algorithm takes the twos out by
 // shifting, so these are all that it has left to work on.
+part proofs/odd
+
 import ./words { gcd, magnitude }
 
 // The binary algorithm's answers are kept in a table for the odd numbers below this. It takes
@@ -9,6 +11,10 @@ const rows = small_limit / 2
 
 // An odd number, and its inverse modulo 2^64. Multiplying by that divides any multiple exactly.
 pub type Odd { pub readonly value: u64, inverse: u64 }
+  claim is_odd_word(@value) and @value *% @inverse == 1
+
+pub spec fn is_odd_word(n: Int) -> Bool { 0 < n < 1 << 63 and n % 2 == 1 }
+pub spec fn is_common_factor(d: Int, a: Int, b: Int) -> Bool { d > 0 and a % d == 0 and b % d == 0 }
 
 // The odd number 2 * i + 1 has its inverse at i.
 const small_inverses: [u64; rows] = list_inverses()
@@ -40,59 +46,105 @@ fn list_gcds() -> [u8; rows * rows] {
   halves
 }
 
+pub type Twos = Int where 0 <= it < 64
+
+// Returns how many times both numbers can be halved.
+pub fn shared_twos(a: Int, b: Int) -> Twos {
+  require b != 0
+  claim result <= a.trailing_zeros() and result <= b.trailing_zeros()
+
+  (a | b).trailing_zeros()
+}
+
 pub inline fn odd_part(n: u64) -> u64 {
   require n > 0
+  claim result % 2 == 1 and result <= n
 
   n >> n.trailing_zeros()
 }
 
-// The value has to be odd, here and in `small`.
 pub inline fn Odd.new(value: u64) -> Odd {
+  proved require is_odd_word(value)
+  claim result.value == value
+
+  proof seed_has_nine_bits(value)
+
   // The table gives the inverse's low 9 bits. These are Newton's steps again, arranged so that the
   // two products in each can run at once.
   var inverse = small_inverses[Int(value / 2 % rows)]
   var error = 1 -% value *% inverse
-  for _ in 0..3 { (inverse, error) = (inverse *% (1 +% error), error *% error) }
+  for step in 0..3 {
+    invariant value *% inverse +% error == 1 and error % (1 << (9 << step)) == 0
+
+    proof newton_step(value, inverse, error, step)
+    (inverse, error) = (inverse *% (1 +% error), error *% error)
+  }
+
   Odd { value, inverse }
 }
 
 // Returns none if the number is too large for the tables.
 pub inline fn Odd.small(value: u64) -> Odd? {
+  proved require value % 2 == 1
+  claim (result is not none) == (value < small_limit)
+  claim if result is some(small) { small.value == value }
+
+  proof inverses_are_right()
   if value < small_limit { Odd { value, inverse: small_inverses[Int(value / 2)] } } else { none }
 }
 
 // Returns a number below this one that shares the same factors with it as n does, which is
 // -n / 2^64 modulo this. That's 64 of the binary algorithm's subtractions and halvings at once.
-inline fn Odd.residue(self, n: u64) -> u64 { (n *% @inverse).mul_high(@value) }
+inline fn Odd.residue(self, n: u64) -> u64 {
+  claim result < @value
+  claim Int(n) == Int(n *% @inverse) * @value - result * (1 << 64)
+
+  proof inverse_is_undone(self, n)
+  (n *% @inverse).mul_high(@value)
+}
 
 pub inline fn Odd.divides(self, n: u64) -> Bool { @residue(n) == 0 }
 
 // Returns the greatest common divisor with n, for an Odd that's small.
 pub inline fn Odd.small_gcd(self, n: u64) -> Odd {
   require @value < small_limit
+  claim is_common_factor(result.value, @value, n)
 
+  proof inverses_are_right()
+  proof gcds_divide(Int(@value / 2), Int(@residue(n)))
   row = @value / 2
   half = small_gcds[Int(row * row + @residue(n))]
+  proof factor_of_residue(self, n, 2 * Int(half) + 1)
   Odd { value: 2 * u64(half) + 1, inverse: small_inverses[half] }
 }
 
 // Returns the greatest common divisor with n. The binary loop only runs until the table can finish.
 pub inline fn Odd.gcd(self, n: u64) -> Odd {
+  claim terminates
+  claim is_common_factor(result.value, @value, n)
+
   rest = @residue(n)
+  proof factor_of_residue(self, n, @value)
   if rest == 0 { return self }
 
   var x = @value, y = odd_part(min(rest, @value - rest))
+  prove keeps_factors(x, y, @value, n) by { first_step_keeps_factors(self, n) }
   loop {
+    invariant is_odd_word(x) and is_odd_word(y)
+    invariant keeps_factors(x, y, @value, n)
     decreases max(x, y)
 
     if Odd.small(y) is some(small) { return small.small_gcd(x) }
     if x == y { return Odd(x) }
     twos = (x -% y).trailing_zeros()
+    proof step_keeps_factors(x, y, twos, @value, n)
     (x, y) = (min(x, y), (max(x, y) - min(x, y)) >> twos)
   }
 }
 
 pub inline fn Odd.wide_gcd(self, n: i128) -> Odd {
+  claim @value % result.value == 0
+
   // The low word is -2^64 times its residue, so that can be taken from the high word instead.
   short = if Int.of(n) is some(word) {
     magnitude(word)
@@ -104,18 +156,23 @@ pub inline fn Odd.wide_gcd(self, n: i128) -> Odd {
 }
 
 // Returns n divided by this, which has to be one of its factors.
-pub inline fn Odd.divide(self, n: Int) -> Int { n *% Int.wrap(@inverse) }
+pub inline fn Odd.divide(self, n: Int) -> Int {
+  claim if n % @value == 0 { result * @value == n }
+
+  proof if n % @value == 0 { inverse_divides(self, n) }
+  n *% Int.wrap(@inverse)
+}
 
 pub inline fn Odd.divide_magnitude(self, n: u64) -> u64 { n *% @inverse }
 
-// The same for two words. It returns none if the quotient doesn't fit in one.
+// Divides a multiple that has two words, and returns none if the quotient doesn't fit in one.
 pub inline fn Odd.divide_wide(self, n: i128) -> Int? {
   quotient = @divide(Int.wrap(n))
   if i128(quotient) * @value == n { quotient } else { none }
 }
 
 // A common factor, as the twos to shift out and the odd number that's left.
-pub type Factor { twos: Int where 0 <= it < 64, odd: Odd }
+pub type Factor { twos: Twos, odd: Odd }
 
 // Returns the greatest common divisor, or none unless a or b has an odd part that's small. It tries
 // b first, so pass a ratio's part there, and the compiler can use what it knows of it.
@@ -127,7 +184,7 @@ pub inline fn small_common_factor(a: Int, b: Int) -> Factor? {
 inline fn small_factor_of(n: Int, other: Int) -> Factor? {
   if n == 0 { return none }
   small = try Odd.small(odd_part(magnitude(n)))
-  Factor { twos: (n | other).trailing_zeros(), odd: small.small_gcd(magnitude(other)) }
+  Factor { twos: shared_twos(other, n), odd: small.small_gcd(magnitude(other)) }
 }
 
 // Returns n divided by this, which has to be one of its factors.

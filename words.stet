@@ -32,6 +32,15 @@ pub fn gcd(a: u64, b: u64) -> u64 {
   x << shared_twos
 }
 
+// Two of these can be added or subtracted without overflow.
+pub type WideProduct = i128 where -(1 << 126) < it < 1 << 126
+
+pub fn wide_product(n: Int, factor: Int) -> WideProduct {
+  require factor > 0
+
+  i128(n) * factor
+}
+
 // Returns a * b / divisor, rounded once, or none if that might not fit in an Int. It takes one
 // division however wide the product is, and no branch depends on which way it rounds.
 pub inline fn rounded_share(a: u64, b: u64, divisor: Int, rounding: Round) -> Int? {
@@ -58,7 +67,7 @@ pub inline fn rounded_share(a: u64, b: u64, divisor: Int, rounding: Round) -> In
 pub type Magnitude = u64 where it <= 1 << 63
 
 pub fn magnitude(n: Int) -> Magnitude {
-  tested claim result == max(n, -n)
+  claim result == max(n, -n)
 
   // This takes no branch, since the signs of differences are hard to predict.
   sign = u64.wrap(n >> 63)
