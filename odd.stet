@@ -74,6 +74,7 @@ pub inline fn Odd.new(value: u64) -> Odd {
   var inverse = small_inverses[Int(value / 2 % rows)]
   var error = 1 -% value *% inverse
   for step in 0..3 {
+    // Each step squares the error, which doubles the zeros that it ends in: 9, 18, 36 and 72.
     invariant value *% inverse +% error == 1 and error % (1 << (9 << step)) == 0
 
     proof newton_step(value, inverse, error, step)
@@ -89,7 +90,6 @@ pub inline fn Odd.small(value: u64) -> Odd? {
   claim (result is not none) == (value < small_limit)
   claim if result is some(small) { small.value == value }
 
-  proof inverses_are_right()
   if value < small_limit { Odd { value, inverse: small_inverses[Int(value / 2)] } } else { none }
 }
 
@@ -114,7 +114,6 @@ pub inline fn Odd.small_gcd(self, n: u64) -> Odd {
   proof gcds_divide(Int(@value / 2), Int(@residue(n)))
   row = @value / 2
   half = small_gcds[Int(row * row + @residue(n))]
-  proof factor_of_residue(self, n, 2 * Int(half) + 1)
   Odd { value: 2 * u64(half) + 1, inverse: small_inverses[half] }
 }
 
@@ -124,13 +123,14 @@ pub inline fn Odd.gcd(self, n: u64) -> Odd {
   claim is_common_factor(result.value, @value, n)
 
   rest = @residue(n)
-  proof factor_of_residue(self, n, @value)
   if rest == 0 { return self }
 
   var x = @value, y = odd_part(min(rest, @value - rest))
   prove keeps_factors(x, y, @value, n) by { first_step_keeps_factors(self, n) }
   loop {
     invariant is_odd_word(x) and is_odd_word(y)
+
+    // So whatever the loop ends with divides the two numbers that it was given.
     invariant keeps_factors(x, y, @value, n)
     decreases max(x, y)
 

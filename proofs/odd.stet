@@ -32,7 +32,6 @@ proof fn gcds_divide(row: Int, n: Int) {
 
   prove has_dividing_gcds
   prove row_divides(row)
-  prove entry_divides(row, n)
 }
 
 proof fn seed_has_nine_bits(value: u64) {
@@ -49,7 +48,6 @@ proof fn newton_step(value: u64, inverse: u64, error: u64, step: Int) {
 
   spec factor = 1 +% error
   spec next = inverse *% factor
-  factor_of_sum(1 << 64, next - inverse * factor, factor - (1 + error), 1, inverse)
   factor_of_sum(
     1 << 64,
     next - inverse * (1 + error),
@@ -57,23 +55,14 @@ proof fn newton_step(value: u64, inverse: u64, error: u64, step: Int) {
     value,
     1 + error,
   )
-  prove (value * next + error * error - 1) % (1 << 64) == 0
 
   spec unit = 1 << (9 << step)
-  prove error * error == (error / unit) * (error / unit) * (unit * unit) by { cases step }
-  prove (error *% error) % (1 << (9 << (step + 1))) == 0 by { cases step }
+  prove error * error == (error / unit) * (error / unit) * (unit * unit)
+  prove (error *% error) % (1 << (9 << (step + 1))) == 0
 }
 
 proof fn inverse_is_undone(odd: Odd, n: u64) {
   claim ((n *% odd.inverse) * odd.value) % (1 << 64) == n
-
-  factor_of_sum(
-    1 << 64,
-    odd.value * odd.inverse - 1,
-    (n *% odd.inverse) - n * odd.inverse,
-    n,
-    odd.value,
-  )
 }
 
 proof fn inverse_divides(odd: Odd, n: Int) {
@@ -84,33 +73,21 @@ proof fn inverse_divides(odd: Odd, n: Int) {
 
   claim (n *% inverse) * odd.value == n
 
-  factor_of_sum(1 << 64, odd.value * odd.inverse - 1, inverse - odd.inverse, 1, odd.value)
-  prove (odd.value * inverse - 1) % (1 << 64) == 0
-  factor_of_sum(1 << 64, odd.value * inverse - 1, (n *% inverse) - n * inverse, quotient, 1)
   prove ((n *% inverse) - quotient) % (1 << 64) == 0
-  prove n *% inverse == quotient
 }
 
 proof fn factor_of_sum(d: Int, a: Int, b: Int, i: Int, j: Int) {
   require is_common_factor(d, a, b)
   claim (i * a + j * b) % d == 0
-
-  prove i * a + j * b == (i * (a / d) + j * (b / d)) * d
 }
 
 pub proof fn factor_of_factor(d: Int, m: Int, n: Int) {
   require d > 0, m > 0, m % d == 0, n % m == 0
   claim n % d == 0
-
-  factor_of_sum(d, m, 0, n / m, 0)
 }
 
 proof fn factor_of_residue(odd: Odd, n: u64, d: Int) {
   claim if is_common_factor(d, odd.value, odd.residue(n)) { n % d == 0 }
-
-  if is_common_factor(d, odd.value, odd.residue(n)) {
-    factor_of_sum(d, odd.value, odd.residue(n), n *% odd.inverse, -(1 << 64))
-  }
 }
 
 // Whatever divides x and y divides a and b.
@@ -123,8 +100,6 @@ proof fn factor_of_shifted(d: Int, n: u64, twos: Int) {
   claim n % d == 0
 
   prove n == (n >> twos) * (1 << twos)
-
-  factor_of_sum(d, n >> twos, 0, 1 << twos, 0)
 }
 
 proof fn first_step_keeps_factors(odd: Odd, n: u64) {
@@ -174,7 +149,5 @@ pub proof fn divides_shifted(n: Int, twos: Int, d: Int) {
   prove all == n.trailing_zeros()
   prove n == part * (1 << all)
   shift_of_sum(all - twos, twos)
-  division_is_unique(n, 1 << twos, part * (1 << (all - twos)), 0)
   prove n >> twos == part * (1 << (all - twos))
-  factor_of_sum(d, part, 0, 1 << (all - twos), 0)
 }
