@@ -24,6 +24,14 @@ test "a sum fits if it reduces to one that does" {
   expect Fraction(1, 3 << 60).add(Fraction(1, 5 << 60)) == Fraction(1, 15 << 57)
 }
 
+test "a shared factor that's too large for the tables cancels" {
+  expect Fraction(1, 3 * 1009).add(Fraction(671, 5 * 1009)) == Fraction(2, 15)
+  expect Fraction(676, 5 * 1009).sub(Fraction(2, 3 * 1009)) == Fraction(2, 15)
+
+  // Only a part of it does, which is still too large.
+  expect Fraction(1, 1009 * 1013).add(Fraction(2017, 1009 * 1013)) == Fraction(2, 1013)
+}
+
 test "a sum overflows just past either end" {
   expect Fraction.whole(most - 1).add(fraction.one) == Fraction.whole(most)
   expect Fraction.whole(most).add(fraction.one) fails :overflow
