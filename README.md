@@ -51,10 +51,15 @@ It draws a bar of four rhythms, and shows where each ends with exact lengths and
 demo/rhythm.stet is the core of a sequencer, and is short enough to start from.
 
 ## Speed
-    stet build test/millions.stet -o tmp/millions && tmp/millions
+    stet build test/score.stet -o tmp/score && tmp/score
 
-On one core of a 2 GHz Xeon, that places 5,250,000 hits and converts each to a sample in 0.2 s. An
-operation on numbers that fill their words takes about 110 ns.
+That lays out 55 million hits for eight voices, puts them in order, and finds each one's gap and
+sample. On one core of a 2 GHz Xeon it takes about 3 s and half a megabyte. test/millions.stet times
+a single voice, and numbers that fill their words, where an operation takes about 120 ns.
+
+Fractions are reduced by the binary algorithm, whose last steps are looked up in 66 KB of constant
+tables. An operation needs no loop, and takes about 10 ns, if a denominator is below 512 once its
+twos are taken out, and the other numbers are modest too. Most tuplets are like that.
 
 ## What's proved
 These hold for every input.
@@ -74,5 +79,6 @@ These hold for every input.
 
 The first two are compared with school arithmetic on integers of any size (tests/model.tests). The
 four operations are tried on every pair of 438 fractions at the limits of a word, on every pair
-of small ones, and on random pairs with large factors to cancel. The third is tested on generated
-tuplets, and on each of the 50,000 bars that are timed above.
+of small ones, on pairs around the end of the tables, on nested tuplets, and on random pairs with
+large factors to cancel. Every entry of the tables is compared with Euclid's algorithm. The third is
+tested on generated tuplets, and on each of the bars that are timed above.
