@@ -4,7 +4,7 @@
 - Is the denominator's word signed? It is here, so a denominator is at most 2^63 - 1. One divided by
   the most negative integer therefore overflows, though an unsigned word could hold its 2^63.
 - Does "reduces by binary greatest common divisor" allow shortcuts through that algorithm? It does
-  here: one multiplication stands for its first 64 steps, and a table of its own answers for the last.
+  here: one multiplication stands for 64 of its steps, and a table of its own answers for the last.
 
 ## Rules that must always hold
 1. An answer is exact. Nothing is rounded or wrapped unless I ask for it to be rounded.

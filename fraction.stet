@@ -11,7 +11,6 @@ pub module
 
 must not panic
 
-import hint
 import ./odd { Odd, odd_part, shared_twos, small_common_factor }
 import ./words { Magnitude, gcd, magnitude, rounded_share, wide_product }
 
@@ -84,7 +83,6 @@ inline fn quick_new(numerator: Int, denominator: Int) -> Fraction? {
 fn general_new(numerator: Int, denominator: Int) -> Fraction fails Error {
   require denominator != 0
 
-  hint.no_inline()
   shared = gcd(magnitude(numerator), magnitude(denominator))
   is_negative = (numerator < 0) != (denominator < 0)
   from_magnitudes(is_negative, magnitude(numerator) / shared, magnitude(denominator) / shared)
@@ -147,7 +145,6 @@ inline fn quick_sum(a: Fraction, b: Fraction, subtracts: Bool) -> Fraction? {
 // denominator, the total can only cancel with the factor that the two denominators share, so no
 // 128-bit number needs the binary loop.
 fn general_sum(a: Fraction, b: Fraction, subtracts: Bool) -> Fraction fails Error {
-  hint.no_inline()
   a_odd = odd_part(u64(a.denominator))
   b_odd = odd_part(u64(b.denominator))
   shared = Odd(min(a_odd, b_odd)).gcd(max(a_odd, b_odd))
@@ -216,7 +213,6 @@ fn general_product(a: Fraction, negates: Bool, top: Magnitude, bottom: Magnitude
     fails Error {
   require bottom > 0
 
-  hint.no_inline()
   own_top = magnitude(a.numerator)
   own_bottom = u64(a.denominator)
   falling = gcd(own_top, bottom)
@@ -292,7 +288,6 @@ pub inline fn Fraction.to_ticks(self, ticks_per_unit: Int, rounding: Round = :ha
 }
 
 fn general_ticks(a: Fraction, ticks_per_unit: Int, rounding: Round) -> Int fails Error {
-  hint.no_inline()
   a.numerator.mul_div(ticks_per_unit, a.denominator, rounding) else fail :overflow
 }
 
