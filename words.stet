@@ -1,4 +1,7 @@
 // Arithmetic on one or two words, which fractions are reduced with.
+part proofs/words
+
+import ./divisors { true_gcd }
 
 // Returns the greatest common divisor, by Stein's binary algorithm.
 pub fn gcd(a: u64, b: u64) -> u64 {
@@ -7,28 +10,34 @@ pub fn gcd(a: u64, b: u64) -> u64 {
   claim terminates
   claim 1 <= result <= b
   claim if a > 0 { result <= a }
-  tested claim a % result == 0 and b % result == 0
+  claim result == true_gcd(a, b)
 
   // The binary loop takes a pass for every bit or two of the larger number, so one division first
   // saves most of the work when a long numerator meets a short denominator.
   smaller = min(a, b)
+  proof divisors.gcd_with_zero(b)
   if smaller == 0 { return b }
   rest = max(a, b) % smaller
+  proof division_keeps_gcd(a, b)
   if rest == 0 { return smaller }
 
   shared_twos = (smaller | rest).trailing_zeros()
   var x = smaller >> smaller.trailing_zeros(), y = rest >> rest.trailing_zeros()
   spec most = smaller >> shared_twos
+  proof odd_parts_keep_gcd(smaller, rest)
   while x != y {
     invariant 1 <= x <= most and 1 <= y <= most
+    invariant x % 2 == 1 and y % 2 == 1 and (1 << shared_twos) * true_gcd(x, y) == true_gcd(a, b)
     decreases max(x, y)
 
     // A number and its negation end in as many zeros, so counting them needn't wait for the
     // comparison of x and y.
     twos = (x -% y).trailing_zeros()
+    proof step_keeps_gcd(x, y, twos)
     (x, y) = (min(x, y), (max(x, y) - min(x, y)) >> twos)
   }
 
+  proof divisors.gcd_with_itself(x)
   x << shared_twos
 }
 

@@ -1,0 +1,132 @@
+// The school facts about divisors that the other proofs are built from.
+part of divisors
+
+pub proof fn factor_of_sum(d: Int, a: Int, b: Int, i: Int, j: Int) {
+  require is_common_factor(d, a, b)
+  claim (i * a + j * b) % d == 0
+}
+
+pub proof fn factor_of_factor(d: Int, m: Int, n: Int) {
+  require d > 0, m > 0, m % d == 0, n % m == 0
+  claim n % d == 0
+}
+
+pub proof fn gcd_with_zero(a: Int) {
+  claim true_gcd(a, 0) == max(a, -a) and true_gcd(0, a) == max(a, -a)
+}
+
+// If a and b are each a sum of multiples of x and y, then whatever divides those divides these.
+proof fn gcd_of_sums(x: Int, y: Int, i: Int, j: Int, k: Int, l: Int) {
+  require x != 0 or y != 0, i * x + j * y != 0 or k * x + l * y != 0
+  claim true_gcd(x, y) <= true_gcd(i * x + j * y, k * x + l * y)
+
+  gcd_divides(x, y)
+  factor_of_sum(true_gcd(x, y), x, y, i, j)
+  factor_of_sum(true_gcd(x, y), x, y, k, l)
+  gcd_is_greatest(true_gcd(x, y), i * x + j * y, k * x + l * y)
+}
+
+pub proof fn gcd_ignores_order(a: Int, b: Int) {
+  claim true_gcd(a, b) == true_gcd(b, a)
+
+  if a != 0 or b != 0 {
+    gcd_of_sums(a, b, 0, 1, 1, 0)
+    gcd_of_sums(b, a, 0, 1, 1, 0)
+  }
+}
+
+pub proof fn gcd_ignores_signs(a: Int, b: Int) {
+  claim true_gcd(a, -b) == true_gcd(a, b)
+  claim true_gcd(-a, b) == true_gcd(a, b)
+  claim true_gcd(-a, -b) == true_gcd(a, b)
+
+  if a != 0 or b != 0 {
+    gcd_of_sums(a, b, 1, 0, 0, -1)
+    gcd_of_sums(a, -b, -1, 0, 0, 1)
+    gcd_of_sums(-a, -b, 1, 0, 0, -1)
+    gcd_of_sums(-a, b, -1, 0, 0, 1)
+  }
+}
+
+pub proof fn gcd_ignores_multiples(a: Int, b: Int, k: Int) {
+  claim true_gcd(a, k * a + b) == true_gcd(a, b)
+
+  if a != 0 {
+    gcd_of_sums(a, b, 1, 0, k, 1)
+    gcd_of_sums(a, k * a + b, 1, 0, -k, 1)
+  }
+}
+
+pub proof fn gcd_with_itself(a: Int) {
+  require a > 0
+  claim true_gcd(a, a) == a
+}
+
+pub proof fn gcd_scales(k: Int, a: Int, b: Int) {
+  require k > 0
+  decreases max(b, -b)
+  claim true_gcd(k * a, k * b) == k * true_gcd(a, b)
+
+  if b == 0 {
+    gcd_with_zero(a)
+    gcd_with_zero(k * a)
+  } else {
+    gcd_scales(k, b, a % b)
+    prove k * a == (a / b) * (k * b) + k * (a % b)
+    gcd_ignores_multiples(k * b, k * (a % b), a / b)
+    gcd_ignores_order(k * a, k * b)
+    prove true_gcd(a, b) == true_gcd(b, a % b)
+  }
+}
+
+// Euclid's lemma: a factor that has nothing in common with `a` makes no difference.
+pub proof fn gcd_ignores_coprime(a: Int, b: Int, k: Int) {
+  require a != 0, true_gcd(a, k) == 1
+  claim true_gcd(a, b * k) == true_gcd(a, b)
+
+  spec d = true_gcd(a, b * k)
+  gcd_of_sums(a, b, 1, 0, 0, k)
+  if b != 0 {
+    spec size = max(b, -b)
+    gcd_divides(a, b * k)
+    factor_of_sum(d, a, b * k, size, 0)
+    factor_of_sum(d, a, b * k, 0, if b < 0 { -1 } else { 1 })
+    gcd_is_greatest(d, size * a, size * k)
+    gcd_scales(size, a, k)
+    prove size % d == 0
+    gcd_is_greatest(d, a, b)
+  }
+}
+
+pub proof fn gcd_ignores_twos(a: Int, b: Int, twos: Int) {
+  require a % 2 != 0, twos >= 0
+  decreases twos
+  claim true_gcd(a, b * (1 << twos)) == true_gcd(a, b)
+
+  if twos > 0 {
+    gcd_divides(a, 2)
+    prove true_gcd(a, 2) == 1
+    gcd_ignores_twos(a, b, twos - 1)
+    gcd_ignores_coprime(a, b * (1 << (twos - 1)), 2)
+    prove b * (1 << twos) == b * (1 << (twos - 1)) * 2
+  }
+}
+
+// The binary algorithm's first step, which sets aside the twos that x * 2^i and y * 2^j share.
+pub proof fn gcd_by_twos(x: Int, i: Int, y: Int, j: Int) {
+  require x % 2 != 0, y % 2 != 0, i >= 0, j >= 0
+  decreases max(i - j, 0)
+  claim true_gcd(x * (1 << i), y * (1 << j)) == (1 << min(i, j)) * true_gcd(x, y)
+
+  if i <= j {
+    spec rest = y * (1 << (j - i))
+    shift_of_sum(j - i, i)
+    prove y * (1 << j) == (1 << i) * rest
+    gcd_scales(1 << i, x, rest)
+    gcd_ignores_twos(x, y, j - i)
+  } else {
+    gcd_by_twos(y, j, x, i)
+    gcd_ignores_order(x * (1 << i), y * (1 << j))
+    gcd_ignores_order(x, y)
+  }
+}
