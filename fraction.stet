@@ -11,6 +11,7 @@ pub module
 
 must not panic
 
+import ./divisors
 import ./odd { Odd, odd_part, shared_twos, small_common_factor }
 import ./words { Magnitude, gcd, magnitude, rounded_share, wide_product }
 
@@ -148,6 +149,7 @@ fn general_sum(a: Fraction, b: Fraction, subtracts: Bool) -> Fraction fails Erro
   a_odd = odd_part(u64(a.denominator))
   b_odd = odd_part(u64(b.denominator))
   shared = Odd(min(a_odd, b_odd)).gcd(max(a_odd, b_odd))
+  proof divisors.gcd_divides(min(a_odd, b_odd), max(a_odd, b_odd))
   most_twos = shared_twos(a.denominator, b.denominator)
   proof odd.divides_shifted(a.denominator, most_twos, shared.value)
   proof odd.divides_shifted(b.denominator, most_twos, shared.value)
@@ -158,8 +160,9 @@ fn general_sum(a: Fraction, b: Fraction, subtracts: Bool) -> Fraction fails Erro
   total = if subtracts { left - right } else { left + right }
 
   cancels = shared.wide_gcd(total)
+  proof divisors.gcd_divides(shared.value, total)
   twos = min(most_twos, Int.wrap(total).trailing_zeros())
-  proof odd.factor_of_factor(cancels.value, shared.value, b_odd)
+  proof divisors.factor_of_factor(cancels.value, shared.value, b_odd)
   proof odd.divides_shifted(b.denominator, twos, cancels.value)
   prove cancels.divide(b.denominator >> twos) >= 1
   Fraction {

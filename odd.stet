@@ -2,6 +2,7 @@
 // shifting, so these are all that it has left to work on.
 part proofs/odd
 
+import ./divisors { true_gcd }
 import ./words { gcd, magnitude }
 
 // The binary algorithm's answers are kept in a table for the odd numbers below this. It takes
@@ -14,7 +15,6 @@ pub type Odd { pub readonly value: u64, inverse: u64 }
   claim is_odd_word(@value) and @value *% @inverse == 1
 
 pub spec fn is_odd_word(n: Int) -> Bool { 0 < n < 1 << 63 and n % 2 == 1 }
-pub spec fn is_common_factor(d: Int, a: Int, b: Int) -> Bool { d > 0 and a % d == 0 and b % d == 0 }
 
 // The odd number 2 * i + 1 has its inverse at i.
 const small_inverses: [u64; rows] = list_inverses()
@@ -33,17 +33,38 @@ fn list_inverses() -> [u64; rows] {
 
 // The odd number 2 * i + 1 has a row that starts at i * i, with its greatest common divisor with
 // each number below it. Those are odd too, so they're halved to fit a byte.
-const small_gcds: [u8; rows * rows] = list_gcds()
+type GcdTable { halves: [u8; rows * rows] }
+  claim has_rows(@halves, rows)
 
-fn list_gcds() -> [u8; rows * rows] {
+spec fn has_rows(halves: [u8], count: Int) -> Bool {
+  every row in 0..count {
+    every n in 0..2 * row + 1 { has_gcd(halves, row, n) }
+  }
+}
+
+spec fn has_gcd(halves: [u8], row: Int, n: Int) -> Bool {
+  halves.get(row * row + n) is some(half) and 2 * half + 1 == true_gcd(n, 2 * row + 1)
+}
+
+const small_gcds: GcdTable = list_gcds()
+
+fn list_gcds() -> GcdTable {
   var halves = [u8(0); rows * rows]
   for row in 0..rows {
-    for n in 0..=2 * row {
+    invariant has_rows(halves, row)
+
+    for n in 0..2 * row + 1 {
+      invariant has_rows(halves, row)
+      invariant every done in 0..n { has_gcd(halves, row, done) }
+
+      proof divisors.gcd_divides(n, 2 * row + 1)
+      prove true_gcd(n, 2 * row + 1) % 2 == 1
+      prove every earlier in 0..row { earlier * earlier + 2 * earlier < row * row }
       halves[row * row + n] = u8(gcd(u64(n), u64(2 * row + 1)) / 2)
     }
   }
 
-  halves
+  GcdTable { halves }
 }
 
 pub type Twos = Int where 0 <= it < 64
@@ -51,7 +72,7 @@ pub type Twos = Int where 0 <= it < 64
 // Returns how many times both numbers can be halved.
 pub fn shared_twos(a: Int, b: Int) -> Twos {
   require b != 0
-  claim result <= a.trailing_zeros() and result <= b.trailing_zeros()
+  claim result == min(a.trailing_zeros(), b.trailing_zeros())
 
   (a | b).trailing_zeros()
 }
@@ -59,7 +80,9 @@ pub fn shared_twos(a: Int, b: Int) -> Twos {
 pub inline fn odd_part(n: u64) -> u64 {
   require n > 0
   claim result % 2 == 1 and result <= n
+  claim n == result * (1 << n.trailing_zeros())
 
+  proof words.splits_into_twos(n)
   n >> n.trailing_zeros()
 }
 
@@ -103,47 +126,56 @@ inline fn Odd.residue(self, n: u64) -> u64 {
   (n *% @inverse).mul_high(@value)
 }
 
-pub inline fn Odd.divides(self, n: u64) -> Bool { @residue(n) == 0 }
+pub inline fn Odd.divides(self, n: u64) -> Bool {
+  claim result == (true_gcd(@value, n) == @value)
+
+  proof residue_keeps_gcd(self, n)
+  @residue(n) == 0
+}
 
 // Returns the greatest common divisor with n, for an Odd that's small.
 pub inline fn Odd.small_gcd(self, n: u64) -> Odd {
   require @value < small_limit
-  claim is_common_factor(result.value, @value, n)
+  claim result.value == true_gcd(@value, n)
 
   proof inverses_are_right()
-  proof gcds_divide(Int(@value / 2), Int(@residue(n)))
+  proof gcds_are_right(Int(@value / 2), Int(@residue(n)))
+  proof residue_keeps_gcd(self, n)
   row = @value / 2
-  half = small_gcds[Int(row * row + @residue(n))]
+  half = small_gcds.halves[Int(row * row + @residue(n))]
   Odd { value: 2 * u64(half) + 1, inverse: small_inverses[half] }
 }
 
 // Returns the greatest common divisor with n. The binary loop only runs until the table can finish.
 pub inline fn Odd.gcd(self, n: u64) -> Odd {
   claim terminates
-  claim is_common_factor(result.value, @value, n)
+  claim result.value == true_gcd(@value, n)
 
   rest = @residue(n)
+  proof residue_keeps_gcd(self, n)
   if rest == 0 { return self }
 
   var x = @value, y = odd_part(min(rest, @value - rest))
-  prove keeps_factors(x, y, @value, n) by { first_step_keeps_factors(self, n) }
+  proof first_step_keeps_gcd(@value, rest)
   loop {
     invariant is_odd_word(x) and is_odd_word(y)
 
-    // So whatever the loop ends with divides the two numbers that it was given.
-    invariant keeps_factors(x, y, @value, n)
+    // So the loop ends with the answer for the two numbers that it was given.
+    invariant true_gcd(x, y) == true_gcd(@value, n)
     decreases max(x, y)
 
+    proof divisors.gcd_ignores_order(x, y)
+    proof divisors.gcd_with_itself(x)
     if Odd.small(y) is some(small) { return small.small_gcd(x) }
     if x == y { return Odd(x) }
     twos = (x -% y).trailing_zeros()
-    proof step_keeps_factors(x, y, twos, @value, n)
+    proof words.step_keeps_gcd(x, y, twos)
     (x, y) = (min(x, y), (max(x, y) - min(x, y)) >> twos)
   }
 }
 
 pub inline fn Odd.wide_gcd(self, n: i128) -> Odd {
-  claim @value % result.value == 0
+  claim result.value == true_gcd(@value, n)
 
   // The low word is -2^64 times its residue, so that can be taken from the high word instead.
   short = if Int.of(n) is some(word) {
@@ -152,6 +184,8 @@ pub inline fn Odd.wide_gcd(self, n: i128) -> Odd {
     u64(((n >> 64) - @residue(u64.wrap(n))).abs())
   }
 
+  proof divisors.gcd_ignores_signs(@value, n)
+  proof high_word_keeps_gcd(self, n)
   @gcd(short)
 }
 
@@ -163,10 +197,21 @@ pub inline fn Odd.divide(self, n: Int) -> Int {
   n *% Int.wrap(@inverse)
 }
 
-pub inline fn Odd.divide_magnitude(self, n: u64) -> u64 { n *% @inverse }
+pub inline fn Odd.divide_magnitude(self, n: u64) -> u64 {
+  claim if n % @value == 0 { result * @value == n }
+
+  proof if n % @value == 0 { inverse_divides_magnitude(self, n) }
+  n *% @inverse
+}
 
 // Divides a multiple that has two words, and returns none if the quotient doesn't fit in one.
 pub inline fn Odd.divide_wide(self, n: i128) -> Int? {
+  claim if result is some(exact) { exact * @value == n }
+  claim if n % @value == 0 and Int.min_value() <= n / @value <= Int.max_value() {
+    result is not none
+  }
+
+  proof if n % @value == 0 { inverse_divides_wide(self, n) }
   quotient = @divide(Int.wrap(n))
   if i128(quotient) * @value == n { quotient } else { none }
 }
@@ -174,18 +219,32 @@ pub inline fn Odd.divide_wide(self, n: i128) -> Int? {
 // A common factor, as the twos to shift out and the odd number that's left.
 pub type Factor { twos: Twos, odd: Odd }
 
+pub spec fn Factor.value(self) -> Int { (1 << @twos) * @odd.value }
+
 // Returns the greatest common divisor, or none unless a or b has an odd part that's small. It tries
 // b first, so pass a ratio's part there, and the compiler can use what it knows of it.
 pub inline fn small_common_factor(a: Int, b: Int) -> Factor? {
+  claim if result is some(factor) { factor.value() == true_gcd(a, b) }
+
+  proof divisors.gcd_with_one(a)
+  proof divisors.gcd_ignores_order(a, b)
   if b == 1 { return Factor { twos: 0, odd: Odd { value: 1, inverse: 1 } } }
   small_factor_of(b, a) else small_factor_of(a, b)
 }
 
 inline fn small_factor_of(n: Int, other: Int) -> Factor? {
+  claim if result is some(factor) { factor.value() == true_gcd(n, other) }
+
   if n == 0 { return none }
+  proof gcd_by_odd_part(n, other)
   small = try Odd.small(odd_part(magnitude(n)))
   Factor { twos: shared_twos(other, n), odd: small.small_gcd(magnitude(other)) }
 }
 
 // Returns n divided by this, which has to be one of its factors.
-pub inline fn Factor.divide(self, n: Int) -> Int { @odd.divide(n >> @twos) }
+pub inline fn Factor.divide(self, n: Int) -> Int {
+  claim if n % @value() == 0 { result * @value() == n }
+
+  proof if n % @value() == 0 { divides_in_two_steps(n, @twos, @odd.value) }
+  @odd.divide(n >> @twos)
+}

@@ -46,6 +46,7 @@ pub type WideProduct = i128 where -(1 << 126) < it < 1 << 126
 
 pub fn wide_product(n: Int, factor: Int) -> WideProduct {
   require factor > 0
+  claim result == n * factor
 
   i128(n) * factor
 }

@@ -57,6 +57,12 @@ pub proof fn gcd_ignores_multiples(a: Int, b: Int, k: Int) {
   }
 }
 
+pub proof fn gcd_with_one(a: Int) {
+  claim true_gcd(a, 1) == 1
+
+  gcd_divides(a, 1)
+}
+
 pub proof fn gcd_with_itself(a: Int) {
   require a > 0
   claim true_gcd(a, a) == a

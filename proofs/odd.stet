@@ -1,4 +1,4 @@
-// Why an Odd's greatest common divisor divides both numbers, and why dividing by it is exact.
+// Why an Odd's greatest common divisor is the true one, and why dividing by it is exact.
 part of odd
 
 const has_right_inverses: Bool = rows.all_below(row => u64(2 * row + 1) *% small_inverses[row] == 1)
@@ -9,29 +9,14 @@ proof fn inverses_are_right() {
   prove has_right_inverses
 }
 
-fn entry_divides(row: Int, n: Int) -> Bool {
-  require 0 <= row < rows, 0 <= n <= 2 * rows - 2
-
-  found = 2 * Int(small_gcds[row * row + n]) + 1
-  (2 * row + 1) % found == 0 and n % found == 0
-}
-
-fn row_divides(row: Int) -> Bool {
-  require 0 <= row < rows
-  claim result == every n in 0..2 * row + 1 { entry_divides(row, n) }
-
-  (2 * row + 1).all_below(n => entry_divides(row, n))
-}
-
-const has_dividing_gcds: Bool = Int(rows).all_below(row => row_divides(row))
-
-proof fn gcds_divide(row: Int, n: Int) {
+proof fn gcds_are_right(row: Int, n: Int) {
   require 0 <= row < rows, 0 <= n <= 2 * row
   claim row * row + n < rows * rows
-  claim is_common_factor(2 * Int(small_gcds[row * row + n]) + 1, 2 * row + 1, n)
+  claim 2 * Int(small_gcds.halves[row * row + n]) + 1 == true_gcd(2 * row + 1, n)
 
-  prove has_dividing_gcds
-  prove row_divides(row)
+  prove has_gcd(small_gcds.halves, row, n)
+
+  divisors.gcd_ignores_order(2 * row + 1, n)
 }
 
 proof fn seed_has_nine_bits(value: u64) {
@@ -48,7 +33,7 @@ proof fn newton_step(value: u64, inverse: u64, error: u64, step: Int) {
 
   spec factor = 1 +% error
   spec next = inverse *% factor
-  factor_of_sum(
+  divisors.factor_of_sum(
     1 << 64,
     next - inverse * (1 + error),
     value * inverse + error - 1,
@@ -76,63 +61,98 @@ proof fn inverse_divides(odd: Odd, n: Int) {
   prove ((n *% inverse) - quotient) % (1 << 64) == 0
 }
 
-proof fn factor_of_sum(d: Int, a: Int, b: Int, i: Int, j: Int) {
-  require is_common_factor(d, a, b)
-  claim (i * a + j * b) % d == 0
+proof fn inverse_divides_magnitude(odd: Odd, n: u64) {
+  require n % odd.value == 0
+  claim (n *% odd.inverse) * odd.value == n
+
+  prove ((n *% odd.inverse) - n / odd.value) % (1 << 64) == 0
 }
 
-pub proof fn factor_of_factor(d: Int, m: Int, n: Int) {
-  require d > 0, m > 0, m % d == 0, n % m == 0
-  claim n % d == 0
+// The low word of a multiple is enough to find the low word of its quotient.
+proof fn inverse_divides_wide(odd: Odd, n: i128) {
+  spec quotient = n / odd.value
+  spec found = Int.wrap(n) *% Int.wrap(odd.inverse)
+
+  require n % odd.value == 0
+
+  claim (found - quotient) % (1 << 64) == 0
+
+  spec low = Int.wrap(n)
+  spec inverse = Int.wrap(odd.inverse)
+  prove (odd.value * inverse - 1) % (1 << 64) == 0
+  divisors.factor_of_sum(1 << 64, low - n, odd.value * inverse - 1, inverse, quotient)
+  prove n == quotient * odd.value
+  prove (low * inverse - quotient) % (1 << 64) == 0
 }
 
-proof fn factor_of_residue(odd: Odd, n: u64, d: Int) {
-  claim if is_common_factor(d, odd.value, odd.residue(n)) { n % d == 0 }
+pub proof fn divides_in_two_steps(n: Int, twos: Twos, d: Int) {
+  require d > 0, n % ((1 << twos) * d) == 0
+  claim (n >> twos) % d == 0 and (n >> twos) * (1 << twos) == n
+
+  spec quotient = n / ((1 << twos) * d)
+  prove n == (quotient * d) * (1 << twos)
+  prove n >> twos == quotient * d
 }
 
-// Whatever divides x and y divides a and b.
-spec fn keeps_factors(x: Int, y: Int, a: Int, b: Int) -> Bool {
-  every d: Int { not is_common_factor(d, x, y) or is_common_factor(d, a, b) }
-}
-
-proof fn factor_of_shifted(d: Int, n: u64, twos: Int) {
-  require d > 0, n > 0, 0 <= twos <= n.trailing_zeros(), (n >> twos) % d == 0
-  claim n % d == 0
-
-  prove n == (n >> twos) * (1 << twos)
-}
-
-proof fn first_step_keeps_factors(odd: Odd, n: u64) {
+proof fn residue_keeps_gcd(odd: Odd, n: u64) {
   spec rest = odd.residue(n)
-  spec nearest = min(rest, odd.value -% rest)
+  claim true_gcd(odd.value, rest) == true_gcd(odd.value, n)
+  claim (rest == 0) == (true_gcd(odd.value, n) == odd.value)
 
-  require rest > 0
-
-  claim keeps_factors(odd.value, odd_part(nearest), odd.value, n)
-
-  prove every d: Int {
-    if is_common_factor(d, odd.value, odd_part(nearest)) { n % d == 0 }
-  } by {
-    factor_of_shifted(d, nearest, nearest.trailing_zeros())
-    factor_of_sum(d, odd.value, nearest, 1, -1)
-    factor_of_residue(odd, n, d)
-  }
+  divisors.gcd_ignores_multiples(odd.value, -rest * (1 << 64), n *% odd.inverse)
+  divisors.gcd_ignores_twos(odd.value, -rest, 64)
+  divisors.gcd_ignores_signs(odd.value, rest)
+  divisors.gcd_with_zero(odd.value)
+  divisors.gcd_divides(odd.value, rest)
 }
 
-proof fn step_keeps_factors(x: u64, y: u64, twos: Int, a: Int, b: Int) {
-  spec gap = max(x, y) -% min(x, y)
+proof fn first_step_keeps_gcd(value: u64, rest: u64) {
+  spec nearest = min(rest, value -% rest)
 
-  require x != y, twos == (x -% y).trailing_zeros(), keeps_factors(x, y, a, b)
+  require value % 2 == 1, 0 < rest < value
 
-  claim twos == gap.trailing_zeros()
-  claim keeps_factors(min(x, y), gap >> twos, a, b)
+  claim true_gcd(value, odd_part(nearest)) == true_gcd(value, rest)
 
-  prove twos == gap.trailing_zeros() by bits
-  prove every d: Int {
-    if is_common_factor(d, min(x, y), gap >> twos) { is_common_factor(d, x, y) }
-  } by {
-    factor_of_shifted(d, gap, twos)
-    factor_of_sum(d, min(x, y), gap, 1, 1)
+  divisors.gcd_ignores_twos(value, odd_part(nearest), nearest.trailing_zeros())
+  divisors.gcd_ignores_multiples(value, -rest, 1)
+  divisors.gcd_ignores_signs(value, rest)
+}
+
+proof fn high_word_keeps_gcd(odd: Odd, n: i128) {
+  spec low = u64.wrap(n)
+  spec short = (n >> 64) - odd.residue(low)
+  claim true_gcd(odd.value, max(short, -short)) == true_gcd(odd.value, n)
+
+  prove n == (n >> 64) * (1 << 64) + low
+  prove n == (low *% odd.inverse) * odd.value + short * (1 << 64)
+  divisors.gcd_ignores_multiples(odd.value, short * (1 << 64), low *% odd.inverse)
+  divisors.gcd_ignores_twos(odd.value, short, 64)
+  divisors.gcd_ignores_signs(odd.value, short)
+}
+
+proof fn magnitude_keeps_twos(n: Int) {
+  require Int.min_value() <= n <= Int.max_value()
+  claim magnitude(n).trailing_zeros() == n.trailing_zeros()
+}
+
+// A greatest common divisor is the twos that are shared, times what's shared with an odd part.
+pub proof fn gcd_by_odd_part(n: Int, other: Int) {
+  spec part = odd_part(magnitude(n))
+
+  require n != 0, Int.min_value() <= min(n, other), max(n, other) <= Int.max_value()
+
+  claim true_gcd(n, other) == (1 << shared_twos(other, n)) * true_gcd(part, magnitude(other))
+
+  magnitude_keeps_twos(n)
+  magnitude_keeps_twos(other)
+  divisors.gcd_ignores_signs(n, other)
+  if other == 0 {
+    divisors.gcd_with_zero(n)
+    divisors.gcd_with_zero(part)
+  } else {
+    spec other_part = odd_part(magnitude(other))
+    divisors.gcd_by_twos(part, n.trailing_zeros(), other_part, other.trailing_zeros())
+    divisors.gcd_ignores_twos(part, other_part, other.trailing_zeros())
   }
 }
 
