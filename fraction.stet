@@ -9,9 +9,11 @@
 
 pub module
 
+part proofs/fraction
+
 must not panic
 
-import ./divisors
+import ./divisors { true_gcd }
 import ./odd { Odd, odd_part, shared_twos, small_common_factor }
 import ./words { Magnitude, gcd, magnitude, rounded_share, wide_product }
 
@@ -41,6 +43,11 @@ Error is Shown {
   }
 }
 
+// It has the value top / bottom. A claim's arithmetic is exact, so those can be of any size.
+pub spec fn Fraction.is_exactly(self, top: Int, bottom: Int) -> Bool {
+  bottom != 0 and @numerator * bottom == top * @denominator
+}
+
 pub const zero: Fraction = Fraction.whole(0)
 pub const one: Fraction = Fraction.whole(1)
 
@@ -57,24 +64,35 @@ pub inline fn Fraction.new(numerator: Int, denominator: Int) -> Fraction fails E
   claim never allocates
   claim (fails :division_by_zero) == (denominator == 0)
   claim if denominator > 0 { succeeds }
-  tested claim if succeeds {
-    result.numerator * denominator == numerator * result.denominator
-  }
+  claim if succeeds { result.is_exactly(numerator, denominator) }
 
   if denominator == 0 { fail :division_by_zero }
   quick_new(numerator, denominator) else general_new(numerator, denominator)
 }
 
 inline fn quick_new(numerator: Int, denominator: Int) -> Fraction? {
+  claim if result is some(made) { made.is_exactly(numerator, denominator) }
+
   if denominator <= 0 { return none }
 
   // This reads no table, so the compiler can work out a ratio such as `Fraction(3, 4)` by itself.
   if denominator.is_power_of_two() or numerator.is_power_of_two() {
     twos = shared_twos(numerator, denominator)
+    proof odd.shift_is_exact(numerator, twos)
+    proof odd.shift_is_exact(denominator, twos)
+    proof canceling(numerator, denominator, 1 << twos, numerator >> twos, denominator >> twos)
     return Fraction { numerator: numerator >> twos, denominator: denominator >> twos }
   }
 
   shared = try small_common_factor(numerator, denominator)
+  proof divisors.gcd_divides(numerator, denominator)
+  proof canceling(
+    numerator,
+    denominator,
+    shared.value(),
+    shared.divide(numerator),
+    shared.divide(denominator),
+  )
   Fraction {
     numerator: shared.divide(numerator),
     denominator: try Denominator.of(shared.divide(denominator)),
@@ -83,9 +101,11 @@ inline fn quick_new(numerator: Int, denominator: Int) -> Fraction? {
 
 fn general_new(numerator: Int, denominator: Int) -> Fraction fails Error {
   require denominator != 0
+  claim if succeeds { result.is_exactly(numerator, denominator) }
 
   shared = gcd(magnitude(numerator), magnitude(denominator))
   is_negative = (numerator < 0) != (denominator < 0)
+  proof magnitudes_cancel(numerator, denominator)
   from_magnitudes(is_negative, magnitude(numerator) / shared, magnitude(denominator) / shared)
 }
 
@@ -172,24 +192,24 @@ fn general_sum(a: Fraction, b: Fraction, subtracts: Bool) -> Fraction fails Erro
 }
 
 pub inline fn Fraction.mul(self, other: Fraction) -> Fraction fails Error {
+  spec top = @numerator * other.numerator
+  spec bottom = @denominator * other.denominator
+
   claim never allocates
   claim if fails { fails :overflow }
-  tested claim if succeeds {
-    result.numerator * @denominator * other.denominator
-      == @numerator * other.numerator * result.denominator
-  }
+  claim if succeeds { result.is_exactly(top, bottom) }
 
   if quick_product(self, other.numerator, other.denominator) is some(product) { return product }
   general_product(self, other.numerator < 0, magnitude(other.numerator), u64(other.denominator))
 }
 
 pub inline fn Fraction.div(self, other: Fraction) -> Fraction fails Error {
+  spec top = @numerator * other.denominator
+  spec bottom = @denominator * other.numerator
+
   claim never allocates
   claim (fails :division_by_zero) == (other.numerator == 0)
-  tested claim if succeeds {
-    result.numerator * @denominator * other.numerator
-      == @numerator * other.denominator * result.denominator
-  }
+  claim if succeeds { result.is_exactly(top, bottom) }
 
   if other.numerator == 0 { fail :division_by_zero }
   if quick_product(self, other.denominator, other.numerator) is some(quotient) { return quotient }
@@ -202,9 +222,24 @@ pub inline fn Fraction.div(self, other: Fraction) -> Fraction fails Error {
 // does. It returns none unless bottom is positive, the tables have both factors, and the answer
 // fits.
 inline fn quick_product(a: Fraction, top: Int, bottom: Int) -> Fraction? {
+  claim if result is some(product) {
+    product.is_exactly(a.numerator * top, a.denominator * bottom)
+  }
+
   if bottom <= 0 { return none }
   falling = try small_common_factor(a.numerator, bottom)
   rising = try small_common_factor(a.denominator, top)
+  proof divisors.gcd_divides(a.numerator, bottom)
+  proof divisors.gcd_divides(a.denominator, top)
+  proof crosswise(
+    a,
+    top,
+    bottom,
+    falling.divide(a.numerator),
+    rising.divide(a.denominator),
+    rising.divide(top),
+    falling.divide(bottom),
+  )
   numerator = try falling.divide(a.numerator).checked_mul(rising.divide(top))
   denominator = try rising.divide(a.denominator).checked_mul(falling.divide(bottom))
   Fraction { numerator, denominator: try Denominator.of(denominator) }
@@ -214,12 +249,18 @@ inline fn quick_product(a: Fraction, top: Int, bottom: Int) -> Fraction? {
 // been canceled with the opposite denominator, the product is in lowest terms too.
 fn general_product(a: Fraction, negates: Bool, top: Magnitude, bottom: Magnitude) -> Fraction
     fails Error {
+  spec signed_top = if negates { -top } else { top }
+
   require bottom > 0
+  claim if succeeds {
+    result.is_exactly(a.numerator * signed_top, a.denominator * bottom)
+  }
 
   own_top = magnitude(a.numerator)
   own_bottom = u64(a.denominator)
   falling = gcd(own_top, bottom)
   rising = gcd(top, own_bottom)
+  proof magnitudes_cancel_crosswise(a, negates, top, bottom)
   from_magnitudes(
     (a.numerator < 0) != negates,
     i128(own_top / falling) * (top / rising),

@@ -85,6 +85,11 @@ proof fn inverse_divides_wide(odd: Odd, n: i128) {
   prove (low * inverse - quotient) % (1 << 64) == 0
 }
 
+pub proof fn shift_is_exact(n: Int, twos: Twos) {
+  require Int.min_value() <= n <= Int.max_value(), twos <= n.trailing_zeros()
+  claim (n >> twos) * (1 << twos) == n
+}
+
 pub proof fn divides_in_two_steps(n: Int, twos: Twos, d: Int) {
   require d > 0, n % ((1 << twos) * d) == 0
   claim (n >> twos) % d == 0 and (n >> twos) * (1 << twos) == n
