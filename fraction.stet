@@ -21,6 +21,7 @@ pub type Denominator = Int where it > 0
 
 // Always in lowest terms, so `==` compares by value, and a Fraction can be a Map's key.
 pub type Fraction { pub readonly numerator: Int, pub readonly denominator: Denominator }
+  claim true_gcd(@numerator, @denominator) == 1
 
 // It mustn't be made Ordered, as `<` would go field by field, and put 1/2 before 1/3.
 Fraction is Equal
@@ -48,6 +49,28 @@ pub spec fn Fraction.is_exactly(self, top: Int, bottom: Int) -> Bool {
   bottom != 0 and @numerator * bottom == top * @denominator
 }
 
+// Lowest terms, without the word gcd: no number above 1 divides both parts.
+pub proof fn is_in_lowest_terms(a: Fraction) {
+  claim every d: Int {
+    if d > 1 { a.numerator % d != 0 or a.denominator % d != 0 }
+  }
+
+  prove every d: Int {
+    if divisors.is_common_factor(d, a.numerator, a.denominator) { d <= 1 }
+  } by {
+    divisors.gcd_is_greatest(d, a.numerator, a.denominator)
+  }
+}
+
+// Two fractions have the same value only if they look identical, so `==` goes by value.
+pub proof fn equal_values_look_identical(a: Fraction, b: Fraction) {
+  claim (a == b) == a.is_exactly(b.numerator, b.denominator)
+
+  if a.is_exactly(b.numerator, b.denominator) {
+    is_multiple_of_reduced(b.numerator, b.denominator, a.numerator, a.denominator)
+  }
+}
+
 pub const zero: Fraction = Fraction.whole(0)
 pub const one: Fraction = Fraction.whole(1)
 
@@ -55,6 +78,7 @@ pub fn Fraction.whole(n: Int) -> Fraction {
   claim never allocates
   claim result.numerator == n and result.denominator == 1
 
+  proof divisors.gcd_with_one(n)
   Fraction { numerator: n, denominator: 1 }
 }
 
@@ -80,6 +104,7 @@ inline fn quick_new(numerator: Int, denominator: Int) -> Fraction? {
     twos = shared_twos(numerator, denominator)
     proof odd.shift_is_exact(numerator, twos)
     proof odd.shift_is_exact(denominator, twos)
+    proof odd.gcd_with_power_of_two(numerator, denominator)
     proof canceling(numerator, denominator, 1 << twos, numerator >> twos, denominator >> twos)
     return Fraction { numerator: numerator >> twos, denominator: denominator >> twos }
   }
@@ -110,23 +135,23 @@ fn general_new(numerator: Int, denominator: Int) -> Fraction fails Error {
 }
 
 pub inline fn Fraction.add(self, other: Fraction) -> Fraction fails Error {
+  spec top = @numerator * other.denominator + other.numerator * @denominator
+  spec bottom = @denominator * other.denominator
+
   claim never allocates
   claim if fails { fails :overflow }
-  tested claim if succeeds {
-    result.numerator * @denominator * other.denominator
-      == (@numerator * other.denominator + other.numerator * @denominator) * result.denominator
-  }
+  claim if succeeds { result.is_exactly(top, bottom) }
 
   quick_sum(self, other, subtracts: false) else general_sum(self, other, subtracts: false)
 }
 
 pub inline fn Fraction.sub(self, other: Fraction) -> Fraction fails Error {
+  spec top = @numerator * other.denominator - other.numerator * @denominator
+  spec bottom = @denominator * other.denominator
+
   claim never allocates
   claim if fails { fails :overflow }
-  tested claim if succeeds {
-    result.numerator * @denominator * other.denominator
-      == (@numerator * other.denominator - other.numerator * @denominator) * result.denominator
-  }
+  claim if succeeds { result.is_exactly(top, bottom) }
 
   // Adding the negation would report a false overflow when other's numerator is -2^63.
   quick_sum(self, other, subtracts: true) else general_sum(self, other, subtracts: true)
@@ -135,6 +160,10 @@ pub inline fn Fraction.sub(self, other: Fraction) -> Fraction fails Error {
 // Gives general_sum's answer with no loop, or none if the numbers are too large for that. Every
 // value has to fit in a word, and one denominator has to have a small odd part.
 inline fn quick_sum(a: Fraction, b: Fraction, subtracts: Bool) -> Fraction? {
+  claim if result is some(sum) {
+    sum.is_exactly(cross_sum(a, b, subtracts), a.denominator * b.denominator)
+  }
+
   a_odd = odd_part(u64(a.denominator))
   b_odd = odd_part(u64(b.denominator))
   smaller = try Odd.small(min(a_odd, b_odd))
@@ -148,6 +177,9 @@ inline fn quick_sum(a: Fraction, b: Fraction, subtracts: Bool) -> Fraction? {
     smaller.small_gcd(larger)
   }
 
+  proof divisors.gcd_ignores_order(a_odd, b_odd)
+  prove shared.value == true_gcd(a_odd, b_odd)
+
   // These don't use `shared`, so they needn't wait for it.
   left = try a.numerator.checked_mul(b.denominator)
   right = try b.numerator.checked_mul(a.denominator)
@@ -155,7 +187,19 @@ inline fn quick_sum(a: Fraction, b: Fraction, subtracts: Bool) -> Fraction? {
   bottom = try Denominator.of(try a.denominator.checked_mul(b.denominator))
   twos = shared_twos(top, bottom)
 
+  proof sum_cancels_by_odd_parts(a, b, subtracts, top, bottom)
   cancels = shared.small_gcd(shared.divide_magnitude(magnitude(top)))
+  prove true_gcd(top, bottom) == (1 << twos) * shared.value * cancels.value
+  proof divisors.gcd_divides(top, bottom)
+  proof odd.divides_in_three_steps(top, twos, shared, cancels)
+  proof odd.divides_in_three_steps(bottom, twos, shared, cancels)
+  proof canceling(
+    top,
+    bottom,
+    true_gcd(top, bottom),
+    cancels.divide(shared.divide(top >> twos)),
+    cancels.divide(shared.divide(bottom >> twos)),
+  )
   Fraction {
     numerator: cancels.divide(shared.divide(top >> twos)),
     denominator: try Denominator.of(cancels.divide(shared.divide(bottom >> twos))),
@@ -166,13 +210,20 @@ inline fn quick_sum(a: Fraction, b: Fraction, subtracts: Bool) -> Fraction? {
 // denominator, the total can only cancel with the factor that the two denominators share, so no
 // 128-bit number needs the binary loop.
 fn general_sum(a: Fraction, b: Fraction, subtracts: Bool) -> Fraction fails Error {
+  claim if succeeds {
+    result.is_exactly(cross_sum(a, b, subtracts), a.denominator * b.denominator)
+  }
+
   a_odd = odd_part(u64(a.denominator))
   b_odd = odd_part(u64(b.denominator))
   shared = Odd(min(a_odd, b_odd)).gcd(max(a_odd, b_odd))
-  proof divisors.gcd_divides(min(a_odd, b_odd), max(a_odd, b_odd))
   most_twos = shared_twos(a.denominator, b.denominator)
-  proof odd.divides_shifted(a.denominator, most_twos, shared.value)
-  proof odd.divides_shifted(b.denominator, most_twos, shared.value)
+  spec common = true_gcd(a.denominator, b.denominator)
+  proof odd.gcd_by_odd_parts(a.denominator, b.denominator)
+  prove common == (1 << most_twos) * shared.value
+  proof divisors.gcd_divides(a.denominator, b.denominator)
+  proof odd.divides_in_two_steps(a.denominator, most_twos, shared)
+  proof odd.divides_in_two_steps(b.denominator, most_twos, shared)
   a_rest = shared.divide(a.denominator >> most_twos)
   b_rest = shared.divide(b.denominator >> most_twos)
   left = wide_product(a.numerator, b_rest)
@@ -180,11 +231,23 @@ fn general_sum(a: Fraction, b: Fraction, subtracts: Bool) -> Fraction fails Erro
   total = if subtracts { left - right } else { left + right }
 
   cancels = shared.wide_gcd(total)
-  proof divisors.gcd_divides(shared.value, total)
   twos = min(most_twos, Int.wrap(total).trailing_zeros())
-  proof divisors.factor_of_factor(cancels.value, shared.value, b_odd)
-  proof odd.divides_shifted(b.denominator, twos, cancels.value)
-  prove cancels.divide(b.denominator >> twos) >= 1
+  proof odd.gcd_with_wide(shared.value, most_twos, total)
+  prove true_gcd(common, total) == (1 << twos) * cancels.value
+  proof divisors.gcd_divides(common, total)
+  proof divisors.factor_of_factor(true_gcd(common, total), common, b.denominator)
+  proof odd.divides_in_two_steps(b.denominator, twos, cancels)
+  proof odd.wide_divides_in_two_steps(total, twos, cancels.value)
+  proof sum_cancels_by_denominators(
+    a,
+    b,
+    subtracts,
+    a_rest,
+    b_rest,
+    total,
+    (total >> twos) / cancels.value,
+    cancels.divide(b.denominator >> twos),
+  )
   Fraction {
     numerator: cancels.divide_wide(total >> twos) else fail :overflow,
     denominator: cancels.divide(b.denominator >> twos).checked_mul(a_rest) else fail :overflow,
@@ -199,6 +262,7 @@ pub inline fn Fraction.mul(self, other: Fraction) -> Fraction fails Error {
   claim if fails { fails :overflow }
   claim if succeeds { result.is_exactly(top, bottom) }
 
+  proof divisors.gcd_ignores_signs(other.numerator, other.denominator)
   if quick_product(self, other.numerator, other.denominator) is some(product) { return product }
   general_product(self, other.numerator < 0, magnitude(other.numerator), u64(other.denominator))
 }
@@ -212,6 +276,8 @@ pub inline fn Fraction.div(self, other: Fraction) -> Fraction fails Error {
   claim if succeeds { result.is_exactly(top, bottom) }
 
   if other.numerator == 0 { fail :division_by_zero }
+  proof divisors.gcd_ignores_order(other.numerator, other.denominator)
+  proof divisors.gcd_ignores_signs(other.denominator, other.numerator)
   if quick_product(self, other.denominator, other.numerator) is some(quotient) { return quotient }
 
   // The reciprocal stays in magnitudes, since as a Fraction it may not fit when the quotient does.
@@ -222,6 +288,7 @@ pub inline fn Fraction.div(self, other: Fraction) -> Fraction fails Error {
 // does. It returns none unless bottom is positive, the tables have both factors, and the answer
 // fits.
 inline fn quick_product(a: Fraction, top: Int, bottom: Int) -> Fraction? {
+  proved require true_gcd(top, bottom) == 1
   claim if result is some(product) {
     product.is_exactly(a.numerator * top, a.denominator * bottom)
   }
@@ -252,6 +319,7 @@ fn general_product(a: Fraction, negates: Bool, top: Magnitude, bottom: Magnitude
   spec signed_top = if negates { -top } else { top }
 
   require bottom > 0
+  proved require true_gcd(top, bottom) == 1
   claim if succeeds {
     result.is_exactly(a.numerator * signed_top, a.denominator * bottom)
   }
@@ -338,6 +406,7 @@ fn general_ticks(a: Fraction, ticks_per_unit: Int, rounding: Round) -> Int fails
 // The sign goes on before the range is tested, since -2^63 fits in an Int and 2^63 doesn't.
 inline fn from_magnitudes(is_negative: Bool, top: i128, bottom: i128) -> Fraction fails Error {
   require top >= 0, bottom > 0
+  proved require true_gcd(if is_negative { -top } else { top }, bottom) == 1
 
   narrow(if is_negative { -top } else { top }, bottom)
 }
@@ -345,6 +414,7 @@ inline fn from_magnitudes(is_negative: Bool, top: i128, bottom: i128) -> Fractio
 // This has to be given an answer that's already reduced, or it could report a false overflow.
 inline fn narrow(numerator: i128, denominator: i128) -> Fraction fails Error {
   require denominator > 0
+  proved require true_gcd(numerator, denominator) == 1
 
   Fraction {
     numerator: Int.of(numerator) else fail :overflow,

@@ -245,6 +245,6 @@ inline fn small_factor_of(n: Int, other: Int) -> Factor? {
 pub inline fn Factor.divide(self, n: Int) -> Int {
   claim if n % @value() == 0 { result * @value() == n }
 
-  proof if n % @value() == 0 { divides_in_two_steps(n, @twos, @odd.value) }
+  proof if n % @value() == 0 { divides_in_two_steps(n, @twos, @odd) }
   @odd.divide(n >> @twos)
 }

@@ -87,12 +87,15 @@ pub proof fn gcd_scales(k: Int, a: Int, b: Int) {
 
 // Euclid's lemma: a factor that has nothing in common with `a` makes no difference.
 pub proof fn gcd_ignores_coprime(a: Int, b: Int, k: Int) {
-  require a != 0, true_gcd(a, k) == 1
+  require true_gcd(a, k) == 1
   claim true_gcd(a, b * k) == true_gcd(a, b)
 
   spec d = true_gcd(a, b * k)
-  gcd_of_sums(a, b, 1, 0, 0, k)
-  if b != 0 {
+  if a == 0 {
+    gcd_with_zero(k)
+    gcd_ignores_signs(a, b)
+  } else if b != 0 {
+    gcd_of_sums(a, b, 1, 0, 0, k)
     spec size = max(b, -b)
     gcd_divides(a, b * k)
     factor_of_sum(d, a, b * k, size, 0)
@@ -135,4 +138,52 @@ pub proof fn gcd_by_twos(x: Int, i: Int, y: Int, j: Int) {
     gcd_ignores_order(x * (1 << i), y * (1 << j))
     gcd_ignores_order(x, y)
   }
+}
+
+// What's left of two numbers, once their greatest common divisor is taken out, shares nothing.
+pub proof fn rests_are_coprime(a: Int, b: Int, a_rest: Int, b_rest: Int) {
+  require b != 0, a_rest * true_gcd(a, b) == a, b_rest * true_gcd(a, b) == b
+  claim true_gcd(a_rest, b_rest) == 1
+
+  gcd_scales(true_gcd(a, b), a_rest, b_rest)
+}
+
+pub proof fn factors_are_coprime(a: Int, i: Int, b: Int, j: Int) {
+  require true_gcd(a * i, b * j) == 1
+  claim true_gcd(a, b) == 1
+
+  gcd_of_sums(a, b, i, 0, 0, j)
+}
+
+// Knuth's theorem: a sum over p * q has nothing in common with either of them.
+pub proof fn sum_is_coprime(x: Int, p: Int, y: Int, q: Int, shared: Int) {
+  spec total = x * q + y * p
+
+  require p > 0, q > 0, shared > 0, true_gcd(p, q) == 1, true_gcd(p, x) == 1, true_gcd(q, y) == 1
+
+  claim true_gcd(total, shared * p * q) == true_gcd(total, shared)
+
+  gcd_ignores_multiples(p, x * q, y)
+  gcd_ignores_coprime(p, x, q)
+  gcd_ignores_order(p, total)
+  prove true_gcd(total, p) == 1
+  gcd_ignores_order(p, q)
+  gcd_ignores_multiples(q, y * p, x)
+  gcd_ignores_coprime(q, y, p)
+  gcd_ignores_order(q, total)
+  prove true_gcd(total, q) == 1
+  gcd_ignores_coprime(total, shared * p, q)
+  gcd_ignores_coprime(total, shared, p)
+}
+
+pub proof fn products_are_coprime(a: Int, b: Int, c: Int, d: Int) {
+  require true_gcd(a, c) == 1, true_gcd(a, d) == 1, true_gcd(b, c) == 1, true_gcd(b, d) == 1
+  claim true_gcd(a * b, c * d) == 1
+
+  gcd_ignores_coprime(a, c, d)
+  gcd_ignores_coprime(b, c, d)
+  gcd_ignores_order(a, c * d)
+  gcd_ignores_order(b, c * d)
+  gcd_ignores_coprime(c * d, a, b)
+  gcd_ignores_order(a * b, c * d)
 }

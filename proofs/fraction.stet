@@ -1,10 +1,38 @@
-// Why each operation's way of canceling leaves the exact answer.
+// Why each operation's way of canceling leaves the exact answer, in lowest terms.
 part of fraction
 
-// Dividing top and bottom by the same factor leaves n / d, which has the same value.
+// n / d is top / bottom in lowest terms, whether or not n and d fit in words.
+spec fn is_reduced(top: Int, bottom: Int, n: Int, d: Int) -> Bool {
+  d > 0 and true_gcd(n, d) == 1 and n * bottom == top * d
+}
+
+// Dividing top and bottom by their greatest common divisor, with bottom's sign, reduces them.
 proof fn canceling(top: Int, bottom: Int, factor: Int, n: Int, d: Int) {
+  require bottom != 0,
+    factor == if bottom < 0 { -true_gcd(top, bottom) } else { true_gcd(top, bottom) }
   require n * factor == top, d * factor == bottom
-  claim n * bottom == top * d
+  claim is_reduced(top, bottom, n, d)
+
+  if bottom < 0 {
+    divisors.rests_are_coprime(top, bottom, -n, -d)
+    divisors.gcd_ignores_signs(n, d)
+  } else {
+    divisors.rests_are_coprime(top, bottom, n, d)
+  }
+}
+
+// Any other way to write a reduced fraction has both of its parts multiplied by a whole number.
+proof fn is_multiple_of_reduced(top: Int, bottom: Int, n: Int, d: Int) {
+  spec factor = true_gcd(top, bottom)
+
+  require bottom > 0, is_reduced(top, bottom, n, d)
+
+  claim top == factor * n and bottom == factor * d
+
+  divisors.gcd_scales(d, top, bottom)
+  divisors.gcd_scales(bottom, n, d)
+  prove bottom == factor * d
+  prove top * d == factor * n * d
 }
 
 proof fn magnitudes_cancel(top: Int, bottom: Int) {
@@ -15,8 +43,9 @@ proof fn magnitudes_cancel(top: Int, bottom: Int) {
 
   require bottom != 0
 
-  claim n * bottom == top * d
+  claim is_reduced(top, bottom, n, d)
 
+  divisors.gcd_ignores_signs(top, bottom)
   divisors.gcd_divides(max(top, -top), max(bottom, -bottom))
   canceling(top, bottom, if bottom < 0 { -shared } else { shared }, n, d)
 }
@@ -26,13 +55,21 @@ proof fn crosswise(a: Fraction, top: Int, bottom: Int, a_n: Int, a_d: Int, b_n: 
   spec falling = true_gcd(a.numerator, bottom)
   spec rising = true_gcd(a.denominator, top)
 
-  require bottom > 0
+  require bottom > 0, true_gcd(top, bottom) == 1
   require a_n * falling == a.numerator, b_d * falling == bottom
   require a_d * rising == a.denominator, b_n * rising == top
 
-  claim (a_n * b_n) * (a.denominator * bottom) == (a.numerator * top) * (a_d * b_d)
+  claim is_reduced(a.numerator * top, a.denominator * bottom, a_n * b_n, a_d * b_d)
 
-  canceling(a.numerator * top, a.denominator * bottom, falling * rising, a_n * b_n, a_d * b_d)
+  divisors.factors_are_coprime(a_n, falling, a_d, rising)
+  divisors.factors_are_coprime(b_n, rising, b_d, falling)
+  divisors.rests_are_coprime(a.numerator, bottom, a_n, b_d)
+  divisors.gcd_ignores_order(a.denominator, top)
+  divisors.rests_are_coprime(top, a.denominator, b_n, a_d)
+  divisors.products_are_coprime(a_n, b_n, a_d, b_d)
+  prove a_d > 0 and b_d > 0
+  prove a.numerator * top == (a_n * b_n) * (falling * rising)
+  prove a.denominator * bottom == (a_d * b_d) * (falling * rising)
 }
 
 proof fn magnitudes_cancel_crosswise(a: Fraction, negates: Bool, top: Int, bottom: Int) {
@@ -44,10 +81,11 @@ proof fn magnitudes_cancel_crosswise(a: Fraction, negates: Bool, top: Int, botto
   spec n = if (a.numerator < 0) != negates { -size } else { size }
   spec d = (a.denominator / rising) * (bottom / falling)
 
-  require top >= 0, bottom > 0
+  require top >= 0, bottom > 0, true_gcd(top, bottom) == 1
 
-  claim n * (a.denominator * bottom) == (a.numerator * signed_top) * d
+  claim is_reduced(a.numerator * signed_top, a.denominator * bottom, n, d)
 
+  divisors.gcd_ignores_signs(top, bottom)
   divisors.gcd_divides(own_top, bottom)
   divisors.gcd_divides(top, a.denominator)
   divisors.gcd_ignores_signs(a.numerator, bottom)
@@ -62,4 +100,110 @@ proof fn magnitudes_cancel_crosswise(a: Fraction, negates: Bool, top: Int, botto
     if negates { -(top / rising) } else { top / rising },
     bottom / falling,
   )
+}
+
+// The numerator of a + b, or of a - b, over the product of their denominators.
+spec fn cross_sum(a: Fraction, b: Fraction, subtracts: Bool) -> Int {
+  a.numerator * b.denominator + (if subtracts { -b.numerator } else { b.numerator }) * a.denominator
+}
+
+// A factor of a fraction's denominator has nothing in common with its numerator, of either sign.
+proof fn is_coprime_to_numerator(a: Fraction, factor: Int, rest: Int) {
+  require factor * rest == a.denominator
+  claim true_gcd(factor, a.numerator) == 1 and true_gcd(factor, -a.numerator) == 1
+
+  divisors.factors_are_coprime(a.numerator, 1, factor, rest)
+  divisors.gcd_ignores_order(a.numerator, factor)
+  divisors.gcd_ignores_signs(factor, a.numerator)
+}
+
+// This is general_sum's reasoning. The total cancels to n, and b's denominator to b_left.
+proof fn sum_cancels_by_denominators(
+  a: Fraction,
+  b: Fraction,
+  subtracts: Bool,
+  a_rest: Int,
+  b_rest: Int,
+  total: Int,
+  n: Int,
+  b_left: Int,
+) {
+  spec common = true_gcd(a.denominator, b.denominator)
+  spec cancels = true_gcd(common, total)
+  spec added = if subtracts { -b.numerator } else { b.numerator }
+
+  require a_rest * common == a.denominator, b_rest * common == b.denominator
+  require total == a.numerator * b_rest + added * a_rest
+  require n * cancels == total, b_left * cancels == b.denominator
+
+  claim b_left > 0
+  claim is_reduced(cross_sum(a, b, subtracts), a.denominator * b.denominator, n, b_left * a_rest)
+
+  divisors.rests_are_coprime(a.denominator, b.denominator, a_rest, b_rest)
+  is_coprime_to_numerator(a, a_rest, common)
+  is_coprime_to_numerator(b, b_rest, common)
+  divisors.sum_is_coprime(a.numerator, a_rest, added, b_rest, common)
+  divisors.gcd_ignores_order(common, total)
+  spec least = common * a_rest * b_rest
+  prove least == (b_left * a_rest) * cancels
+  canceling(total, least, cancels, n, b_left * a_rest)
+  prove cross_sum(a, b, subtracts) == total * common
+  prove a.denominator * b.denominator == least * common
+  multiply_both_sides(n * least, total * (b_left * a_rest), common)
+}
+
+// This is quick_sum's reasoning, which is Knuth's again, but on the odd parts of the denominators.
+proof fn sum_cancels_by_odd_parts(
+  a: Fraction,
+  b: Fraction,
+  subtracts: Bool,
+  top: Int,
+  bottom: Int,
+) {
+  spec a_odd = odd_part(u64(a.denominator))
+  spec b_odd = odd_part(u64(b.denominator))
+  spec shared = true_gcd(a_odd, b_odd)
+
+  require top == cross_sum(a, b, subtracts), Int.min_value() <= top <= Int.max_value()
+  require bottom == a.denominator * b.denominator, bottom <= Int.max_value()
+
+  claim magnitude(top) % shared == 0
+  claim true_gcd(top, bottom)
+    == (1 << shared_twos(top, bottom)) * shared * true_gcd(shared, magnitude(top) / shared)
+
+  spec a_twos = u64(a.denominator).trailing_zeros()
+  spec b_twos = u64(b.denominator).trailing_zeros()
+  spec added = if subtracts { -b.numerator } else { b.numerator }
+  divisors.gcd_divides(a_odd, b_odd)
+  spec p = a_odd / shared
+  spec q = b_odd / shared
+  prove a_odd == p * shared and b_odd == q * shared
+  prove p % 2 == 1 and q % 2 == 1
+  prove a.denominator == p * (shared * (1 << a_twos))
+  prove b.denominator == q * (shared * (1 << b_twos))
+  spec x = a.numerator * (1 << b_twos)
+  spec y = added * (1 << a_twos)
+  spec total = x * q + y * p
+  prove top == shared * total
+
+  divisors.rests_are_coprime(a_odd, b_odd, p, q)
+  is_coprime_to_numerator(a, p, shared * (1 << a_twos))
+  is_coprime_to_numerator(b, q, shared * (1 << b_twos))
+  divisors.gcd_ignores_twos(p, a.numerator, b_twos)
+  divisors.gcd_ignores_twos(q, added, a_twos)
+  divisors.sum_is_coprime(x, p, y, q, shared)
+  divisors.gcd_scales(shared, total, shared * p * q)
+  prove a_odd * b_odd == shared * (shared * p * q)
+  prove true_gcd(top, a_odd * b_odd) == shared * true_gcd(total, shared)
+
+  prove magnitude(top) == shared * max(total, -total)
+  prove magnitude(top) / shared == max(total, -total)
+  divisors.gcd_ignores_order(total, shared)
+  divisors.gcd_ignores_signs(shared, total)
+  odd.odd_part_of_product(u64(a.denominator), u64(b.denominator), u64(bottom))
+  odd.gcd_by_odd_part(bottom, top)
+  divisors.gcd_ignores_order(top, bottom)
+  divisors.gcd_ignores_order(top, a_odd * b_odd)
+  divisors.gcd_ignores_signs(a_odd * b_odd, top)
+  prove true_gcd(top, bottom) == (1 << shared_twos(top, bottom)) * true_gcd(top, a_odd * b_odd)
 }

@@ -90,13 +90,37 @@ pub proof fn shift_is_exact(n: Int, twos: Twos) {
   claim (n >> twos) * (1 << twos) == n
 }
 
-pub proof fn divides_in_two_steps(n: Int, twos: Twos, d: Int) {
-  require d > 0, n % ((1 << twos) * d) == 0
-  claim (n >> twos) % d == 0 and (n >> twos) * (1 << twos) == n
-
+// A multiple of d * 2^twos can be shifted first, and then divided.
+pub proof fn wide_divides_in_two_steps(n: Int, twos: Twos, d: Int) {
   spec quotient = n / ((1 << twos) * d)
+
+  require d > 0, n % ((1 << twos) * d) == 0
+
+  claim (n >> twos) % d == 0 and (n >> twos) / d == quotient
+  claim quotient * ((1 << twos) * d) == n
+
   prove n == (quotient * d) * (1 << twos)
   prove n >> twos == quotient * d
+}
+
+pub proof fn divides_in_two_steps(n: Int, twos: Twos, odd: Odd) {
+  require Int.min_value() <= n <= Int.max_value(), n % ((1 << twos) * odd.value) == 0
+  claim odd.divide(n >> twos) * ((1 << twos) * odd.value) == n
+
+  wide_divides_in_two_steps(n, twos, odd.value)
+}
+
+pub proof fn divides_in_three_steps(n: Int, twos: Twos, first: Odd, second: Odd) {
+  spec factor = (1 << twos) * first.value * second.value
+
+  require Int.min_value() <= n <= Int.max_value(), n % factor == 0
+
+  claim second.divide(first.divide(n >> twos)) * factor == n
+
+  prove n == (n / factor * second.value) * ((1 << twos) * first.value)
+  divides_in_two_steps(n, twos, first)
+  prove first.divide(n >> twos) == n / factor * second.value
+  prove second.divide(first.divide(n >> twos)) == n / factor
 }
 
 proof fn residue_keeps_gcd(odd: Odd, n: u64) {
@@ -161,18 +185,75 @@ pub proof fn gcd_by_odd_part(n: Int, other: Int) {
   }
 }
 
-// A factor of a number's odd part still divides it after some of its twos are shifted out.
-pub proof fn divides_shifted(n: Int, twos: Int, d: Int) {
-  require 0 < n <= Int.max_value(),
-    0 <= twos <= n.trailing_zeros(),
-    d > 0,
-    odd_part(u64(n)) % d == 0
-  claim n >> twos > 0 and (n >> twos) % d == 0
+pub proof fn gcd_by_odd_parts(a: Int, b: Int) {
+  spec x = odd_part(u64(a))
+  spec y = odd_part(u64(b))
 
-  spec all = u64(n).trailing_zeros()
-  spec part = Int(odd_part(u64(n)))
-  prove all == n.trailing_zeros()
-  prove n == part * (1 << all)
-  shift_of_sum(all - twos, twos)
-  prove n >> twos == part * (1 << (all - twos))
+  require 0 < a <= Int.max_value(), 0 < b <= Int.max_value()
+
+  claim true_gcd(a, b) == (1 << shared_twos(a, b)) * true_gcd(min(x, y), max(x, y))
+
+  gcd_by_odd_part(a, b)
+  divisors.gcd_ignores_twos(x, y, u64(b).trailing_zeros())
+  divisors.gcd_ignores_order(x, y)
+}
+
+pub proof fn gcd_with_power_of_two(a: Int, b: Int) {
+  require Int.min_value() <= a <= Int.max_value(), 0 < b <= Int.max_value()
+  require a.is_power_of_two() or b.is_power_of_two()
+  claim true_gcd(a, b) == 1 << shared_twos(a, b)
+
+  spec power = if b.is_power_of_two() { b } else { a }
+  spec other = if b.is_power_of_two() { a } else { b }
+  magnitude_keeps_twos(power)
+  prove odd_part(magnitude(power)) == 1
+  gcd_by_odd_part(power, other)
+  divisors.gcd_ignores_order(a, b)
+  divisors.gcd_divides(1, magnitude(other))
+}
+
+// The low word of n is enough to count the twos that it shares with odd * 2^most.
+pub proof fn gcd_with_wide(odd: Int, most: Twos, n: i128) {
+  spec twos = min(most, Int.wrap(n).trailing_zeros())
+
+  require odd % 2 == 1
+
+  claim true_gcd((1 << most) * odd, n) == (1 << twos) * true_gcd(odd, n)
+
+  spec rest = n >> twos
+  spec left = odd * (1 << (most - twos))
+  prove n == (1 << twos) * rest and (twos == most or rest % 2 != 0) by { cases twos }
+  shift_of_sum(most - twos, twos)
+  prove (1 << most) * odd == (1 << twos) * left
+  divisors.gcd_scales(1 << twos, left, rest)
+  divisors.gcd_ignores_twos(odd, rest, twos)
+  if twos < most { divisors.gcd_by_twos(odd, most - twos, rest, 0) }
+  prove true_gcd(left, rest) == true_gcd(odd, n)
+}
+
+proof fn odd_part_is_unique(x: Int, i: Int, y: Int, j: Int) {
+  require x > 0, y > 0, x % 2 == 1, y % 2 == 1, i >= 0, j >= 0, x * (1 << i) == y * (1 << j)
+  claim x == y
+
+  divisors.gcd_ignores_twos(x, x, i)
+  divisors.gcd_ignores_twos(x, y, j)
+  divisors.gcd_ignores_twos(y, x, i)
+  divisors.gcd_ignores_twos(y, y, j)
+  divisors.gcd_with_itself(x)
+  divisors.gcd_with_itself(y)
+  divisors.gcd_ignores_order(x, y)
+}
+
+pub proof fn odd_part_of_product(a: u64, b: u64, product: u64) {
+  spec both = odd_part(a) * odd_part(b)
+
+  require a > 0, b > 0, product == a * b
+
+  claim odd_part(product) == both
+
+  spec twos = a.trailing_zeros() + b.trailing_zeros()
+  shift_of_sum(a.trailing_zeros(), b.trailing_zeros())
+  prove product == both * (1 << twos)
+  prove both % 2 == 1
+  odd_part_is_unique(odd_part(product), product.trailing_zeros(), both, twos)
 }
