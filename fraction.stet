@@ -49,6 +49,13 @@ pub spec fn Fraction.is_exactly(self, top: Int, bottom: Int) -> Bool {
   bottom != 0 and @numerator * bottom == top * @denominator
 }
 
+// Some pair of words has the value top / bottom, in lowest terms or not. `any` only covers 64 bits.
+pub spec fn fits(top: Int, bottom: Int) -> Bool {
+  any n: Int {
+    any d: Int { d > 0 and n * bottom == top * d }
+  }
+}
+
 // Lowest terms, without the word gcd: no number above 1 divides both parts.
 pub proof fn is_in_lowest_terms(a: Fraction) {
   claim every d: Int {
@@ -89,6 +96,7 @@ pub inline fn Fraction.new(numerator: Int, denominator: Int) -> Fraction fails E
   claim (fails :division_by_zero) == (denominator == 0)
   claim if denominator > 0 { succeeds }
   claim if succeeds { result.is_exactly(numerator, denominator) }
+  claim if fails :overflow { not fits(numerator, denominator) }
 
   if denominator == 0 { fail :division_by_zero }
   quick_new(numerator, denominator) else general_new(numerator, denominator)
@@ -127,6 +135,7 @@ inline fn quick_new(numerator: Int, denominator: Int) -> Fraction? {
 fn general_new(numerator: Int, denominator: Int) -> Fraction fails Error {
   require denominator != 0
   claim if succeeds { result.is_exactly(numerator, denominator) }
+  claim if fails { fails :overflow and not fits(numerator, denominator) }
 
   shared = gcd(magnitude(numerator), magnitude(denominator))
   is_negative = (numerator < 0) != (denominator < 0)
@@ -139,8 +148,8 @@ pub inline fn Fraction.add(self, other: Fraction) -> Fraction fails Error {
   spec bottom = @denominator * other.denominator
 
   claim never allocates
-  claim if fails { fails :overflow }
   claim if succeeds { result.is_exactly(top, bottom) }
+  claim if fails { fails :overflow and not fits(top, bottom) }
 
   quick_sum(self, other, subtracts: false) else general_sum(self, other, subtracts: false)
 }
@@ -150,8 +159,8 @@ pub inline fn Fraction.sub(self, other: Fraction) -> Fraction fails Error {
   spec bottom = @denominator * other.denominator
 
   claim never allocates
-  claim if fails { fails :overflow }
   claim if succeeds { result.is_exactly(top, bottom) }
+  claim if fails { fails :overflow and not fits(top, bottom) }
 
   // Adding the negation would report a false overflow when other's numerator is -2^63.
   quick_sum(self, other, subtracts: true) else general_sum(self, other, subtracts: true)
@@ -210,9 +219,11 @@ inline fn quick_sum(a: Fraction, b: Fraction, subtracts: Bool) -> Fraction? {
 // denominator, the total can only cancel with the factor that the two denominators share, so no
 // 128-bit number needs the binary loop.
 fn general_sum(a: Fraction, b: Fraction, subtracts: Bool) -> Fraction fails Error {
-  claim if succeeds {
-    result.is_exactly(cross_sum(a, b, subtracts), a.denominator * b.denominator)
-  }
+  spec top = cross_sum(a, b, subtracts)
+  spec bottom = a.denominator * b.denominator
+
+  claim if succeeds { result.is_exactly(top, bottom) }
+  claim if fails { fails :overflow and not fits(top, bottom) }
 
   a_odd = odd_part(u64(a.denominator))
   b_odd = odd_part(u64(b.denominator))
@@ -248,6 +259,12 @@ fn general_sum(a: Fraction, b: Fraction, subtracts: Bool) -> Fraction fails Erro
     (total >> twos) / cancels.value,
     cancels.divide(b.denominator >> twos),
   )
+  proof fits_only_if_reduced_does(
+    top,
+    bottom,
+    (total >> twos) / cancels.value,
+    cancels.divide(b.denominator >> twos) * a_rest,
+  )
   Fraction {
     numerator: cancels.divide_wide(total >> twos) else fail :overflow,
     denominator: cancels.divide(b.denominator >> twos).checked_mul(a_rest) else fail :overflow,
@@ -259,8 +276,8 @@ pub inline fn Fraction.mul(self, other: Fraction) -> Fraction fails Error {
   spec bottom = @denominator * other.denominator
 
   claim never allocates
-  claim if fails { fails :overflow }
   claim if succeeds { result.is_exactly(top, bottom) }
+  claim if fails { fails :overflow and not fits(top, bottom) }
 
   proof divisors.gcd_ignores_signs(other.numerator, other.denominator)
   if quick_product(self, other.numerator, other.denominator) is some(product) { return product }
@@ -274,6 +291,7 @@ pub inline fn Fraction.div(self, other: Fraction) -> Fraction fails Error {
   claim never allocates
   claim (fails :division_by_zero) == (other.numerator == 0)
   claim if succeeds { result.is_exactly(top, bottom) }
+  claim if fails :overflow { not fits(top, bottom) }
 
   if other.numerator == 0 { fail :division_by_zero }
   proof divisors.gcd_ignores_order(other.numerator, other.denominator)
@@ -322,6 +340,10 @@ fn general_product(a: Fraction, negates: Bool, top: Magnitude, bottom: Magnitude
   proved require true_gcd(top, bottom) == 1
   claim if succeeds {
     result.is_exactly(a.numerator * signed_top, a.denominator * bottom)
+  }
+
+  claim if fails {
+    fails :overflow and not fits(a.numerator * signed_top, a.denominator * bottom)
   }
 
   own_top = magnitude(a.numerator)

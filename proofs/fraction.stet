@@ -1,4 +1,5 @@
-// Why each operation's way of canceling leaves the exact answer, in lowest terms.
+// Why each operation's way of canceling leaves the exact answer, in lowest terms, and why
+// no other fraction could hold an answer that overflows.
 part of fraction
 
 // n / d is top / bottom in lowest terms, whether or not n and d fit in words.
@@ -35,6 +36,25 @@ proof fn is_multiple_of_reduced(top: Int, bottom: Int, n: Int, d: Int) {
   prove top * d == factor * n * d
 }
 
+// So if the reduced fraction doesn't fit, no way to write it does.
+proof fn fits_only_if_reduced_does(top: Int, bottom: Int, n: Int, d: Int) {
+  require bottom != 0, is_reduced(top, bottom, n, d)
+  claim if fits(top, bottom) { is_in_words(n, d) }
+
+  prove every x: Int {
+    every y: Int {
+      if y > 0 and x * bottom == top * y { is_in_words(n, d) }
+    }
+  } by {
+    prove (n * y) * bottom == (x * d) * bottom
+    is_multiple_of_reduced(x, y, n, d)
+  }
+}
+
+spec fn is_in_words(n: Int, d: Int) -> Bool {
+  Int.min_value() <= n <= Int.max_value() and d <= Int.max_value()
+}
+
 proof fn magnitudes_cancel(top: Int, bottom: Int) {
   spec shared = true_gcd(max(top, -top), max(bottom, -bottom))
   spec size = max(top, -top) / shared
@@ -44,10 +64,12 @@ proof fn magnitudes_cancel(top: Int, bottom: Int) {
   require bottom != 0
 
   claim is_reduced(top, bottom, n, d)
+  claim if fits(top, bottom) { is_in_words(n, d) }
 
   divisors.gcd_ignores_signs(top, bottom)
   divisors.gcd_divides(max(top, -top), max(bottom, -bottom))
   canceling(top, bottom, if bottom < 0 { -shared } else { shared }, n, d)
+  fits_only_if_reduced_does(top, bottom, n, d)
 }
 
 // The last four are what's left of a's parts, and of top and bottom, after canceling crosswise.
@@ -84,6 +106,7 @@ proof fn magnitudes_cancel_crosswise(a: Fraction, negates: Bool, top: Int, botto
   require top >= 0, bottom > 0, true_gcd(top, bottom) == 1
 
   claim is_reduced(a.numerator * signed_top, a.denominator * bottom, n, d)
+  claim if fits(a.numerator * signed_top, a.denominator * bottom) { is_in_words(n, d) }
 
   divisors.gcd_ignores_signs(top, bottom)
   divisors.gcd_divides(own_top, bottom)
@@ -100,6 +123,7 @@ proof fn magnitudes_cancel_crosswise(a: Fraction, negates: Bool, top: Int, botto
     if negates { -(top / rising) } else { top / rising },
     bottom / falling,
   )
+  fits_only_if_reduced_does(a.numerator * signed_top, a.denominator * bottom, n, d)
 }
 
 // The numerator of a + b, or of a - b, over the product of their denominators.
