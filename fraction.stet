@@ -15,7 +15,7 @@ must not panic
 
 import ./divisors { true_gcd }
 import ./odd { Odd, odd_part, shared_twos, small_common_factor }
-import ./words { Magnitude, gcd, magnitude, rounded_share, wide_product }
+import ./words { Magnitude, gcd, magnitude, rounded_share, rounds_to, wide_product }
 
 pub type Denominator = Int where it > 0
 
@@ -409,20 +409,52 @@ pub inline fn Fraction.to_ticks(self, ticks_per_unit: Int, rounding: Round = :ha
     (result - 1) * @denominator < exact < (result + 1) * @denominator
   }
 
+  claim if succeeds { rounds_to(result, exact, @denominator, rounding) }
   claim if fails {
     fails :overflow and max(exact, -exact) > Int.max_value() * @denominator
   }
 
+  claim if fails {
+    every n: Int { not rounds_to(n, exact, @denominator, rounding) }
+  }
+
   if @numerator >= 0 and ticks_per_unit >= 0 {
     quick = rounded_share(u64(@numerator), u64(ticks_per_unit), @denominator, rounding)
-    if quick is some(ticks) { return ticks }
+    if quick is some(share) and Int.of(share) is some(ticks) { return ticks }
   }
 
   general_ticks(self, ticks_per_unit, rounding)
 }
 
+// This doesn't use `Int.mul_div`, which makes no promise about an answer at either end of an Int.
 fn general_ticks(a: Fraction, ticks_per_unit: Int, rounding: Round) -> Int fails Error {
-  a.numerator.mul_div(ticks_per_unit, a.denominator, rounding) else fail :overflow
+  spec exact = a.numerator * ticks_per_unit
+
+  claim if succeeds { rounds_to(result, exact, a.denominator, rounding) }
+  claim if fails {
+    every n: Int { not rounds_to(n, exact, a.denominator, rounding) }
+  }
+
+  is_negative = (a.numerator < 0) != (ticks_per_unit < 0)
+  mirrored = match rounding {
+    :floor if is_negative => Round.ceiling
+    :ceiling if is_negative => Round.floor
+    else => rounding
+  }
+
+  spec size = magnitude(a.numerator) * magnitude(ticks_per_unit)
+  prove exact == if is_negative { -size } else { size }
+  share = rounded_share(magnitude(a.numerator), magnitude(ticks_per_unit), a.denominator, mirrored)
+    else fail :overflow
+  ticks = if is_negative { -i128(share) } else { i128(share) }
+  prove rounds_to(ticks, exact, a.denominator, rounding)
+  prove every other: Int {
+    if rounds_to(other, exact, a.denominator, rounding) { other == ticks }
+  } by {
+    words.rounding_has_one_answer(other, ticks, exact, a.denominator, rounding)
+  }
+
+  Int.of(ticks) else fail :overflow
 }
 
 // The sign goes on before the range is tested, since -2^63 fits in an Int and 2^63 doesn't.

@@ -51,16 +51,44 @@ pub fn wide_product(n: Int, factor: Int) -> WideProduct {
   i128(n) * factor
 }
 
-// Returns a * b / divisor, rounded once, or none if that might not fit in an Int. It takes one
-// division however wide the product is, and no branch depends on which way it rounds.
-pub inline fn rounded_share(a: u64, b: u64, divisor: Int, rounding: Round) -> Int? {
+// Rounding top / bottom as asked gives n, where bottom is positive. It's said by how far n is from
+// the exact value and on which side, and not by how to find it.
+pub spec fn rounds_to(n: Int, top: Int, bottom: Int, rounding: Round) -> Bool {
+  excess = n * bottom - top
+  distance = max(excess, -excess)
+  is_outward = if top < 0 { excess <= 0 } else { excess >= 0 }
+  is_inward = if top < 0 { excess >= 0 } else { excess <= 0 }
+  is_nearest = 2 * distance < bottom
+  is_tie = 2 * distance == bottom
+  distance < bottom and match rounding {
+    :floor => excess <= 0
+    :ceiling => excess >= 0
+    :down => is_inward
+    :up => is_outward
+    :half_down => is_nearest or (is_tie and is_inward)
+    :half_up => is_nearest or (is_tie and is_outward)
+    :half_even => is_nearest or (is_tie and n % 2 == 0)
+  }
+}
+
+// So a claim that uses `rounds_to` leaves no choice of answer.
+pub proof fn rounding_has_one_answer(m: Int, n: Int, top: Int, bottom: Int, rounding: Round) {
+  require bottom > 0, rounds_to(m, top, bottom, rounding), rounds_to(n, top, bottom, rounding)
+  claim m == n
+}
+
+// Returns a * b / divisor, rounded once, or none if it's too large to be any Int's magnitude. It
+// takes one division however wide the product is, and no branch depends on which way it rounds.
+pub inline fn rounded_share(a: u64, b: u64, divisor: Int, rounding: Round) -> u64? {
   require divisor > 0
+  claim if result is some(share) { rounds_to(share, a * b, divisor, rounding) }
+  claim (result is none) == (a * b >= ((1 << 63) + 1) * divisor)
 
   by = u64(divisor)
   high = a.mul_high(b)
   if high >= by { return none }
   (quotient, rest) = high.div_wide(a *% b, by)
-  if quotient >= u64(Int.max_value()) { return none }
+  if quotient > 1 << 63 { return none }
 
   rounds_up = match rounding {
     :down | :floor => false
@@ -70,7 +98,7 @@ pub inline fn rounded_share(a: u64, b: u64, divisor: Int, rounding: Round) -> In
     :half_even => 2 * rest + (quotient & 1) > by
   }
 
-  Int(quotient) + Int(rounds_up)
+  quotient + u64(rounds_up)
 }
 
 // The absolute value of an Int. It's a u64 so that even the most negative Int's fits.

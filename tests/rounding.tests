@@ -32,6 +32,20 @@ test "ticks overflow only if the rounded answer doesn't fit" {
   expect Fraction(0xffff_ffff, 2).to_ticks(0x1_0000_0001, :ceiling) fails :overflow
 }
 
+test "a position just below the most negative integer can round up to it" {
+  // 274_177 * 67_280_421_310_721 is 2^64 + 1, so this is half a tick below.
+  position = Fraction(-274_177, 2)
+  rate = 67_280_421_310_721
+  expect position.to_ticks(rate, each(Round.ceiling, :down, :half_down, :half_even)) == least
+  expect position.to_ticks(rate, each(Round.floor, :up, :half_up)) fails :overflow
+}
+
+test "a pickup note is rounded the way that's asked" {
+  pickup = Fraction(-5, 2)
+  expect pickup.to_ticks(1, each(Round.floor, :up, :half_up)) == -3
+  expect pickup.to_ticks(1, each(Round.ceiling, :down, :half_down, :half_even)) == -2
+}
+
 test "rounding agrees with the model at the edges" {
   for a in samples.edge_fractions() {
     expect model.to_ticks(a, 1, :floor) == a.floor()
