@@ -56,6 +56,12 @@ pub spec fn fits(top: Int, bottom: Int) -> Bool {
   }
 }
 
+// To show that an operation won't overflow, give this any two words that have the answer's value.
+pub proof fn fits_as(top: Int, bottom: Int, n: Int, d: Int) {
+  require Int.min_value() <= n <= Int.max_value(), 0 < d <= Int.max_value(), n * bottom == top * d
+  claim fits(top, bottom)
+}
+
 // Lowest terms, without the word gcd: no number above 1 divides both parts.
 pub proof fn is_in_lowest_terms(a: Fraction) {
   claim every d: Int {

@@ -1,0 +1,87 @@
+// Why equal parts add back to their bar.
+part of proved
+
+// The numerator of start + bar * done / count, over the product of the three denominators.
+spec fn top_after(start: Fraction, bar: Fraction, done: Int, count: Int) -> Int {
+  start.numerator * bar.denominator * count + bar.numerator * start.denominator * done
+}
+
+spec fn is_partway(
+  position: Fraction,
+  start: Fraction,
+  bar: Fraction,
+  done: Int,
+  count: Int,
+) -> Bool {
+  position.is_exactly(
+    top_after(start, bar, done, count),
+    start.denominator * bar.denominator * count,
+  )
+}
+
+proof fn part_fits(start: Fraction, bar: Fraction, count: Int) {
+  require count > 0
+  claim if has_room(start, bar, count) { fraction.fits(bar.numerator, bar.denominator * count) }
+
+  if has_room(start, bar, count) {
+    prove start.denominator * bar.denominator * count <= Int.max_value()
+    fraction.fits_as(bar.numerator, bar.denominator * count, bar.numerator, bar.denominator * count)
+  }
+}
+
+proof fn next_part(
+  position: Fraction,
+  part: Fraction,
+  start: Fraction,
+  bar: Fraction,
+  done: Int,
+  count: Int,
+) {
+  spec top = position.numerator * part.denominator + part.numerator * position.denominator
+  spec bottom = position.denominator * part.denominator
+  spec next = top_after(start, bar, done + 1, count)
+  spec common = start.denominator * bar.denominator * count
+
+  require 0 <= done < count, is_partway(position, start, bar, done, count)
+  require part.is_exactly(bar.numerator, bar.denominator * count)
+
+  claim every sum: Fraction {
+    if sum.is_exactly(top, bottom) { sum.is_exactly(next, common) }
+  }
+
+  claim if has_room(start, bar, count) { fraction.fits(top, bottom) }
+
+  prove part.numerator * common == (bar.numerator * start.denominator) * part.denominator
+  prove next * bottom == top * common
+  prove every sum: Fraction {
+    if sum.is_exactly(top, bottom) { sum.is_exactly(next, common) }
+  } by {
+    prove (sum.numerator * common) * bottom == (next * sum.denominator) * bottom
+  }
+
+  if has_room(start, bar, count) {
+    spec from_start = max(start.numerator, -start.numerator) * bar.denominator
+    spec from_bar = max(bar.numerator, -bar.numerator) * start.denominator
+    prove (from_start + from_bar) * count <= Int.max_value() and common <= Int.max_value()
+    mul_monotonic(done + 1, count, from_bar)
+    prove max(next, -next) <= from_start * count + from_bar * (done + 1)
+    fraction.fits_as(top, bottom, next, common)
+  }
+}
+
+proof fn ends_on_barline(end: Fraction, start: Fraction, bar: Fraction, count: Int) {
+  spec top = start.numerator * bar.denominator + bar.numerator * start.denominator
+  spec bottom = start.denominator * bar.denominator
+
+  require count > 0, is_partway(end, start, bar, count, count)
+
+  claim end.is_exactly(top, bottom)
+  claim end == start.add(bar)
+
+  prove (end.numerator * bottom) * count == (top * end.denominator) * count
+  fraction.fits_as(top, bottom, end.numerator, end.denominator)
+  spec barline = start.add(bar)
+  prove (end.numerator * barline.denominator) * bottom
+    == (barline.numerator * end.denominator) * bottom
+  fraction.equal_values_look_identical(end, barline)
+}
