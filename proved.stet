@@ -1,8 +1,7 @@
 // Rules about several calls together. Each function makes the calls as a sequencer would, and is
 // only here to be proved.
-part proofs/proved
-
 import ./fraction { Fraction }
+import ./subdividing { has_room, is_partway }
 
 // Divides a bar into equal parts, and moves a playhead from `start` past each of them.
 pub fn play_equal_parts(start: Fraction, bar: Fraction, count: Int) -> Fraction {
@@ -18,23 +17,16 @@ pub fn play_equal_parts(start: Fraction, bar: Fraction, count: Int) -> Fraction 
   // It gets there, unless the numbers are too large to put over one denominator.
   claim if has_room(start, bar, count) { succeeds }
 
-  proof part_fits(start, bar, count)
+  proof subdividing.part_fits(start, bar, count)
   part = bar.div(Fraction.whole(count))
   var position = start
   for done in 0..count {
     invariant is_partway(position, start, bar, done, count)
 
-    proof next_part(position, part, start, bar, done, count)
+    proof subdividing.next_part(position, part, start, bar, done, count)
     position = position.add(part)
   }
 
-  proof ends_on_barline(position, start, bar, count)
+  proof subdividing.ends_on_barline(position, start, bar, count)
   position
-}
-
-// Over the product of the two denominators and the count, every position's parts fit in words.
-pub spec fn has_room(start: Fraction, bar: Fraction, count: Int) -> Bool {
-  reach = max(start.numerator, -start.numerator) * bar.denominator
-    + max(bar.numerator, -bar.numerator) * start.denominator
-  max(reach, start.denominator * bar.denominator) * count <= Int.max_value()
 }

@@ -1,5 +1,6 @@
 // Nested tuplets, and the part of a sequencer that places their hits.
 import fraction { Fraction }
+import subdividing
 
 // A tuplet shares its length equally among its parts.
 pub type Rhythm = hit | rest | tuplet(List<Rhythm>)
@@ -19,6 +20,9 @@ pub fn Rhythm.play<E>(
   length: Fraction,
   strike: fn(Fraction) fails E,
 ) -> Fraction {
+  // However its tuplets are nested, a rhythm takes up just the length that it's given.
+  claim if succeeds { result == start.add(length) }
+
   match self {
     :hit => {
       strike(start)
@@ -28,7 +32,14 @@ pub fn Rhythm.play<E>(
     :tuplet(parts) => {
       share = length.div(Fraction.whole(parts.size))
       var position = start
-      for part in parts { position = part.play(position, share, strike) }
+      for done, part in parts {
+        invariant subdividing.is_partway(position, start, length, done, parts.size)
+
+        proof subdividing.next_part(position, share, start, length, done, parts.size)
+        position = part.play(position, share, strike)
+      }
+
+      proof subdividing.ends_on_barline(position, start, length, parts.size)
       position
     }
   }

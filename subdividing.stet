@@ -1,12 +1,24 @@
-// Why equal parts add back to their bar.
-part of proved
+// Lemmas for proving that a playhead which adds up a bar's equal parts lands on the barline.
+// demo/rhythm.stet shows how to use them. None of this is ever run.
+
+pub module
+
+import ./fraction { Fraction }
+
+// Over the product of the two denominators and the count, every position's parts fit in words.
+pub spec fn has_room(start: Fraction, bar: Fraction, count: Int) -> Bool {
+  reach = max(start.numerator, -start.numerator) * bar.denominator
+    + max(bar.numerator, -bar.numerator) * start.denominator
+  max(reach, start.denominator * bar.denominator) * count <= Int.max_value()
+}
 
 // The numerator of start + bar * done / count, over the product of the three denominators.
 spec fn top_after(start: Fraction, bar: Fraction, done: Int, count: Int) -> Int {
   start.numerator * bar.denominator * count + bar.numerator * start.denominator * done
 }
 
-spec fn is_partway(
+// The position is `done` parts into a bar that begins at `start` and has `count` of them.
+pub spec fn is_partway(
   position: Fraction,
   start: Fraction,
   bar: Fraction,
@@ -19,7 +31,7 @@ spec fn is_partway(
   )
 }
 
-proof fn part_fits(start: Fraction, bar: Fraction, count: Int) {
+pub proof fn part_fits(start: Fraction, bar: Fraction, count: Int) {
   require count > 0
   claim if has_room(start, bar, count) { fraction.fits(bar.numerator, bar.denominator * count) }
 
@@ -29,7 +41,8 @@ proof fn part_fits(start: Fraction, bar: Fraction, count: Int) {
   }
 }
 
-proof fn next_part(
+// Adding one more part leaves the position one part further on.
+pub proof fn next_part(
   position: Fraction,
   part: Fraction,
   start: Fraction,
@@ -69,7 +82,7 @@ proof fn next_part(
   }
 }
 
-proof fn ends_on_barline(end: Fraction, start: Fraction, bar: Fraction, count: Int) {
+pub proof fn ends_on_barline(end: Fraction, start: Fraction, bar: Fraction, count: Int) {
   spec top = start.numerator * bar.denominator + bar.numerator * start.denominator
   spec bottom = start.denominator * bar.denominator
 
