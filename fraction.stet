@@ -99,6 +99,7 @@ pub fn Fraction.whole(n: Int) -> Fraction {
 // short for this.
 pub inline fn Fraction.new(numerator: Int, denominator: Int) -> Fraction fails Error {
   claim never allocates
+  claim terminates
   claim (fails :division_by_zero) == (denominator == 0)
   claim if denominator > 0 { succeeds }
   claim if succeeds { result.is_exactly(numerator, denominator) }
@@ -154,6 +155,7 @@ pub inline fn Fraction.add(self, other: Fraction) -> Fraction fails Error {
   spec bottom = @denominator * other.denominator
 
   claim never allocates
+  claim terminates
   claim if succeeds { result.is_exactly(top, bottom) }
   claim if fails { fails :overflow and not fits(top, bottom) }
 
@@ -165,6 +167,7 @@ pub inline fn Fraction.sub(self, other: Fraction) -> Fraction fails Error {
   spec bottom = @denominator * other.denominator
 
   claim never allocates
+  claim terminates
   claim if succeeds { result.is_exactly(top, bottom) }
   claim if fails { fails :overflow and not fits(top, bottom) }
 
@@ -282,6 +285,7 @@ pub inline fn Fraction.mul(self, other: Fraction) -> Fraction fails Error {
   spec bottom = @denominator * other.denominator
 
   claim never allocates
+  claim terminates
   claim if succeeds { result.is_exactly(top, bottom) }
   claim if fails { fails :overflow and not fits(top, bottom) }
 
@@ -295,6 +299,7 @@ pub inline fn Fraction.div(self, other: Fraction) -> Fraction fails Error {
   spec bottom = @denominator * other.numerator
 
   claim never allocates
+  claim terminates
   claim (fails :division_by_zero) == (other.numerator == 0)
   claim if succeeds { result.is_exactly(top, bottom) }
   claim if fails :overflow { not fits(top, bottom) }
@@ -411,6 +416,7 @@ pub inline fn Fraction.to_ticks(self, ticks_per_unit: Int, rounding: Round = :ha
   spec exact = @numerator * ticks_per_unit
 
   claim never allocates
+  claim terminates
   claim if succeeds {
     (result - 1) * @denominator < exact < (result + 1) * @denominator
   }

@@ -1,4 +1,4 @@
-// Places several million hits with the built package, checks each of them, and prints the time.
+// Places several million hits with the built package, checks each of them, and times them.
 import fraction { Fraction }
 import random
 import ../demo/rhythm { nested }
@@ -7,6 +7,7 @@ import ../demo/rhythm { nested }
 const bars = 50_000
 const hits_per_bar = 105
 const samples_per_whole_note = 88_200  // 44.1 kHz, at 120 quarter notes a minute.
+const time_allowed = 2s  // The spec's limit, which is about twenty times what it takes.
 
 fn place_hits() {
   bar = nested([3, 5, 7])
@@ -24,7 +25,9 @@ fn place_hits() {
   }
 
   if hits != bars * hits_per_bar { panic("{hits} hits were placed") }
-  Console.print("{hits.with_commas()} hits placed in {(Clock.monotonic() - start).ms()} ms")
+  elapsed = Clock.monotonic() - start
+  Console.print("{hits.with_commas()} hits placed in {elapsed.ms()} ms")
+  if elapsed > time_allowed { panic("that's longer than {time_allowed}") }
 }
 
 // The slowest case is numbers that fill their words, since the binary loop then runs longest.

@@ -18,6 +18,14 @@ test "equal fractions look identical" {
   expect "{Fraction(6, -8)} {Fraction(8, 4)}" == "-3/4 2"
 }
 
+test "a fraction's text reads back as its two parts" (n: Int, d: Int) {
+  made = Fraction(n, d) catch _ { Fraction.whole(n) }
+  text = "{made}"
+  (top, bottom) = text.cut('/')
+  expect top.to_int() == made.numerator
+  expect (bottom else "1").to_int() == made.denominator and bottom != "1"
+}
+
 test "a zero denominator is refused" {
   expect Fraction(each(0, 1, least), 0) fails :division_by_zero
 }
