@@ -19,10 +19,7 @@ pub proof fn gcd_divides(a: Int, b: Int) {
   decreases max(b, -b)
   claim is_common_factor(true_gcd(a, b), a, b)
 
-  if b != 0 {
-    gcd_divides(b, a % b)
-    factor_of_sum(true_gcd(a, b), b, a % b, a / b, 1)
-  }
+  if b != 0 { gcd_divides(b, a % b) }
 }
 
 pub proof fn gcd_is_greatest(d: Int, a: Int, b: Int) {
@@ -31,8 +28,5 @@ pub proof fn gcd_is_greatest(d: Int, a: Int, b: Int) {
   claim true_gcd(a, b) % d == 0
   claim if a != 0 or b != 0 { d <= true_gcd(a, b) }
 
-  if b != 0 {
-    factor_of_sum(d, a, b, 1, -(a / b))
-    gcd_is_greatest(d, b, a % b)
-  }
+  if b != 0 { gcd_is_greatest(d, b, a % b) }
 }

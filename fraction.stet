@@ -91,7 +91,6 @@ pub fn Fraction.whole(n: Int) -> Fraction {
   claim never allocates
   claim result.numerator == n and result.denominator == 1
 
-  proof divisors.gcd_with_one(n)
   Fraction { numerator: n, denominator: 1 }
 }
 
@@ -117,8 +116,6 @@ inline fn quick_new(numerator: Int, denominator: Int) -> Fraction? {
   // This reads no table, so the compiler can work out a ratio such as `Fraction(3, 4)` by itself.
   if denominator.is_power_of_two() or numerator.is_power_of_two() {
     twos = shared_twos(numerator, denominator)
-    proof odd.shift_is_exact(numerator, twos)
-    proof odd.shift_is_exact(denominator, twos)
     proof odd.gcd_with_power_of_two(numerator, denominator)
     proof canceling(numerator, denominator, 1 << twos, numerator >> twos, denominator >> twos)
     return Fraction { numerator: numerator >> twos, denominator: denominator >> twos }
@@ -195,7 +192,6 @@ inline fn quick_sum(a: Fraction, b: Fraction, subtracts: Bool) -> Fraction? {
     smaller.small_gcd(larger)
   }
 
-  proof divisors.gcd_ignores_order(a_odd, b_odd)
   prove shared.value == true_gcd(a_odd, b_odd)
 
   // These don't use `shared`, so they needn't wait for it.
@@ -210,7 +206,6 @@ inline fn quick_sum(a: Fraction, b: Fraction, subtracts: Bool) -> Fraction? {
   prove true_gcd(top, bottom) == (1 << twos) * shared.value * cancels.value
   proof divisors.gcd_divides(top, bottom)
   proof odd.divides_in_three_steps(top, twos, shared, cancels)
-  proof odd.divides_in_three_steps(bottom, twos, shared, cancels)
   proof canceling(
     top,
     bottom,
@@ -238,12 +233,15 @@ fn general_sum(a: Fraction, b: Fraction, subtracts: Bool) -> Fraction fails Erro
   b_odd = odd_part(u64(b.denominator))
   shared = Odd(min(a_odd, b_odd)).gcd(max(a_odd, b_odd))
   most_twos = shared_twos(a.denominator, b.denominator)
+
+  // Between them, those two make the denominators' greatest common divisor.
   spec common = true_gcd(a.denominator, b.denominator)
   proof odd.gcd_by_odd_parts(a.denominator, b.denominator)
   prove common == (1 << most_twos) * shared.value
   proof divisors.gcd_divides(a.denominator, b.denominator)
   proof odd.divides_in_two_steps(a.denominator, most_twos, shared)
   proof odd.divides_in_two_steps(b.denominator, most_twos, shared)
+
   a_rest = shared.divide(a.denominator >> most_twos)
   b_rest = shared.divide(b.denominator >> most_twos)
   left = wide_product(a.numerator, b_rest)
@@ -258,22 +256,12 @@ fn general_sum(a: Fraction, b: Fraction, subtracts: Bool) -> Fraction fails Erro
   proof divisors.factor_of_factor(true_gcd(common, total), common, b.denominator)
   proof odd.divides_in_two_steps(b.denominator, twos, cancels)
   proof odd.wide_divides_in_two_steps(total, twos, cancels.value)
-  proof sum_cancels_by_denominators(
-    a,
-    b,
-    subtracts,
-    a_rest,
-    b_rest,
-    total,
-    (total >> twos) / cancels.value,
-    cancels.divide(b.denominator >> twos),
-  )
-  proof fits_only_if_reduced_does(
-    top,
-    bottom,
-    (total >> twos) / cancels.value,
-    cancels.divide(b.denominator >> twos) * a_rest,
-  )
+
+  // What's left is in lowest terms, so if it doesn't fit, nothing does.
+  spec reduced = (total >> twos) / cancels.value
+  spec b_left = cancels.divide(b.denominator >> twos)
+  proof sum_cancels_by_denominators(a, b, subtracts, a_rest, b_rest, total, reduced, b_left)
+  proof fits_only_if_reduced_does(top, bottom, reduced, b_left * a_rest)
   Fraction {
     numerator: cancels.divide_wide(total >> twos) else fail :overflow,
     denominator: cancels.divide(b.denominator >> twos).checked_mul(a_rest) else fail :overflow,
@@ -305,7 +293,6 @@ pub inline fn Fraction.div(self, other: Fraction) -> Fraction fails Error {
   claim if fails :overflow { not fits(top, bottom) }
 
   if other.numerator == 0 { fail :division_by_zero }
-  proof divisors.gcd_ignores_order(other.numerator, other.denominator)
   proof divisors.gcd_ignores_signs(other.denominator, other.numerator)
   if quick_product(self, other.denominator, other.numerator) is some(quotient) { return quotient }
 
@@ -326,7 +313,6 @@ inline fn quick_product(a: Fraction, top: Int, bottom: Int) -> Fraction? {
   falling = try small_common_factor(a.numerator, bottom)
   rising = try small_common_factor(a.denominator, top)
   proof divisors.gcd_divides(a.numerator, bottom)
-  proof divisors.gcd_divides(a.denominator, top)
   proof crosswise(
     a,
     top,
@@ -460,11 +446,6 @@ fn general_ticks(a: Fraction, ticks_per_unit: Int, rounding: Round) -> Int fails
     else fail :overflow
   ticks = if is_negative { -i128(share) } else { i128(share) }
   prove rounds_to(ticks, exact, a.denominator, rounding)
-  prove every other: Int {
-    if rounds_to(other, exact, a.denominator, rounding) { other == ticks }
-  } by {
-    words.rounding_has_one_answer(other, ticks, exact, a.denominator, rounding)
-  }
 
   Int.of(ticks) else fail :overflow
 }

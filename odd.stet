@@ -51,9 +51,8 @@ const small_gcds: GcdTable = list_gcds()
 fn list_gcds() -> GcdTable {
   var halves = [u8(0); rows * rows]
   for row in 0..rows {
-    invariant has_rows(halves, row)
-
     for n in 0..2 * row + 1 {
+      // The earlier rows are right, and so is this one so far.
       invariant has_rows(halves, row)
       invariant every done in 0..n { has_gcd(halves, row, done) }
 
@@ -82,7 +81,6 @@ pub inline fn odd_part(n: u64) -> u64 {
   claim result % 2 == 1 and result <= n
   claim n == result * (1 << n.trailing_zeros())
 
-  proof words.splits_into_twos(n)
   n >> n.trailing_zeros()
 }
 
@@ -138,7 +136,6 @@ pub inline fn Odd.small_gcd(self, n: u64) -> Odd {
   require @value < small_limit
   claim result.value == true_gcd(@value, n)
 
-  proof inverses_are_right()
   proof gcds_are_right(Int(@value / 2), Int(@residue(n)))
   proof residue_keeps_gcd(self, n)
   row = @value / 2
@@ -158,6 +155,7 @@ pub inline fn Odd.gcd(self, n: u64) -> Odd {
   var x = @value, y = odd_part(min(rest, @value - rest))
   proof first_step_keeps_gcd(@value, rest)
   loop {
+    // Halving the gap between two odd numbers loses no factor that they share.
     invariant is_odd_word(x) and is_odd_word(y)
 
     // So the loop ends with the answer for the two numbers that it was given.
@@ -226,7 +224,6 @@ pub spec fn Factor.value(self) -> Int { (1 << @twos) * @odd.value }
 pub inline fn small_common_factor(a: Int, b: Int) -> Factor? {
   claim if result is some(factor) { factor.value() == true_gcd(a, b) }
 
-  proof divisors.gcd_with_one(a)
   proof divisors.gcd_ignores_order(a, b)
   if b == 1 { return Factor { twos: 0, odd: Odd { value: 1, inverse: 1 } } }
   small_factor_of(b, a) else small_factor_of(a, b)

@@ -36,7 +36,6 @@ pub proof fn part_fits(start: Fraction, bar: Fraction, count: Int) {
   claim if has_room(start, bar, count) { fraction.fits(bar.numerator, bar.denominator * count) }
 
   if has_room(start, bar, count) {
-    prove start.denominator * bar.denominator * count <= Int.max_value()
     fraction.fits_as(bar.numerator, bar.denominator * count, bar.numerator, bar.denominator * count)
   }
 }
@@ -64,7 +63,6 @@ pub proof fn next_part(
 
   claim if has_room(start, bar, count) { fraction.fits(top, bottom) }
 
-  prove part.numerator * common == (bar.numerator * start.denominator) * part.denominator
   prove next * bottom == top * common
   prove every sum: Fraction {
     if sum.is_exactly(top, bottom) { sum.is_exactly(next, common) }
@@ -76,8 +74,6 @@ pub proof fn next_part(
     spec from_start = max(start.numerator, -start.numerator) * bar.denominator
     spec from_bar = max(bar.numerator, -bar.numerator) * start.denominator
     prove (from_start + from_bar) * count <= Int.max_value() and common <= Int.max_value()
-    mul_monotonic(done + 1, count, from_bar)
-    prove max(next, -next) <= from_start * count + from_bar * (done + 1)
     fraction.fits_as(top, bottom, next, common)
   }
 }
@@ -91,7 +87,6 @@ pub proof fn ends_on_barline(end: Fraction, start: Fraction, bar: Fraction, coun
   claim end.is_exactly(top, bottom)
   claim end == start.add(bar)
 
-  prove (end.numerator * bottom) * count == (top * end.denominator) * count
   fraction.fits_as(top, bottom, end.numerator, end.denominator)
   spec barline = start.add(bar)
   prove (end.numerator * barline.denominator) * bottom

@@ -15,7 +15,6 @@ pub fn gcd(a: u64, b: u64) -> u64 {
   // The binary loop takes a pass for every bit or two of the larger number, so one division first
   // saves most of the work when a long numerator meets a short denominator.
   smaller = min(a, b)
-  proof divisors.gcd_with_zero(b)
   if smaller == 0 { return b }
   rest = max(a, b) % smaller
   proof division_keeps_gcd(a, b)

@@ -33,6 +33,7 @@ pub fn Rhythm.play<E>(
       share = length.div(Fraction.whole(parts.size))
       var position = start
       for done, part in parts {
+        // The playhead is `done` shares past the start.
         invariant subdividing.is_partway(position, start, length, done, parts.size)
 
         proof subdividing.next_part(position, share, start, length, done, parts.size)

@@ -15,25 +15,16 @@ pub proof fn gcd_with_zero(a: Int) {
   claim true_gcd(a, 0) == max(a, -a) and true_gcd(0, a) == max(a, -a)
 }
 
-// If a and b are each a sum of multiples of x and y, then whatever divides those divides these.
+// Whatever divides x and y divides any two sums of their multiples.
 proof fn gcd_of_sums(x: Int, y: Int, i: Int, j: Int, k: Int, l: Int) {
   require x != 0 or y != 0, i * x + j * y != 0 or k * x + l * y != 0
   claim true_gcd(x, y) <= true_gcd(i * x + j * y, k * x + l * y)
 
   gcd_divides(x, y)
-  factor_of_sum(true_gcd(x, y), x, y, i, j)
-  factor_of_sum(true_gcd(x, y), x, y, k, l)
   gcd_is_greatest(true_gcd(x, y), i * x + j * y, k * x + l * y)
 }
 
-pub proof fn gcd_ignores_order(a: Int, b: Int) {
-  claim true_gcd(a, b) == true_gcd(b, a)
-
-  if a != 0 or b != 0 {
-    gcd_of_sums(a, b, 0, 1, 1, 0)
-    gcd_of_sums(b, a, 0, 1, 1, 0)
-  }
-}
+pub proof fn gcd_ignores_order(a: Int, b: Int) { claim true_gcd(a, b) == true_gcd(b, a) }
 
 pub proof fn gcd_ignores_signs(a: Int, b: Int) {
   claim true_gcd(a, -b) == true_gcd(a, b)
@@ -42,9 +33,7 @@ pub proof fn gcd_ignores_signs(a: Int, b: Int) {
 
   if a != 0 or b != 0 {
     gcd_of_sums(a, b, 1, 0, 0, -1)
-    gcd_of_sums(a, -b, -1, 0, 0, 1)
     gcd_of_sums(-a, -b, 1, 0, 0, -1)
-    gcd_of_sums(-a, b, -1, 0, 0, 1)
   }
 }
 
@@ -57,12 +46,6 @@ pub proof fn gcd_ignores_multiples(a: Int, b: Int, k: Int) {
   }
 }
 
-pub proof fn gcd_with_one(a: Int) {
-  claim true_gcd(a, 1) == 1
-
-  gcd_divides(a, 1)
-}
-
 pub proof fn gcd_with_itself(a: Int) {
   require a > 0
   claim true_gcd(a, a) == a
@@ -73,15 +56,10 @@ pub proof fn gcd_scales(k: Int, a: Int, b: Int) {
   decreases max(b, -b)
   claim true_gcd(k * a, k * b) == k * true_gcd(a, b)
 
-  if b == 0 {
-    gcd_with_zero(a)
-    gcd_with_zero(k * a)
-  } else {
+  if b != 0 {
     gcd_scales(k, b, a % b)
-    prove k * a == (a / b) * (k * b) + k * (a % b)
     gcd_ignores_multiples(k * b, k * (a % b), a / b)
     gcd_ignores_order(k * a, k * b)
-    prove true_gcd(a, b) == true_gcd(b, a % b)
   }
 }
 
@@ -93,16 +71,12 @@ pub proof fn gcd_ignores_coprime(a: Int, b: Int, k: Int) {
   spec d = true_gcd(a, b * k)
   if a == 0 {
     gcd_with_zero(k)
-    gcd_ignores_signs(a, b)
   } else if b != 0 {
     gcd_of_sums(a, b, 1, 0, 0, k)
     spec size = max(b, -b)
     gcd_divides(a, b * k)
-    factor_of_sum(d, a, b * k, size, 0)
-    factor_of_sum(d, a, b * k, 0, if b < 0 { -1 } else { 1 })
     gcd_is_greatest(d, size * a, size * k)
     gcd_scales(size, a, k)
-    prove size % d == 0
     gcd_is_greatest(d, a, b)
   }
 }
@@ -113,11 +87,8 @@ pub proof fn gcd_ignores_twos(a: Int, b: Int, twos: Int) {
   claim true_gcd(a, b * (1 << twos)) == true_gcd(a, b)
 
   if twos > 0 {
-    gcd_divides(a, 2)
-    prove true_gcd(a, 2) == 1
     gcd_ignores_twos(a, b, twos - 1)
     gcd_ignores_coprime(a, b * (1 << (twos - 1)), 2)
-    prove b * (1 << twos) == b * (1 << (twos - 1)) * 2
   }
 }
 
@@ -129,14 +100,11 @@ pub proof fn gcd_by_twos(x: Int, i: Int, y: Int, j: Int) {
 
   if i <= j {
     spec rest = y * (1 << (j - i))
-    shift_of_sum(j - i, i)
-    prove y * (1 << j) == (1 << i) * rest
     gcd_scales(1 << i, x, rest)
     gcd_ignores_twos(x, y, j - i)
   } else {
     gcd_by_twos(y, j, x, i)
     gcd_ignores_order(x * (1 << i), y * (1 << j))
-    gcd_ignores_order(x, y)
   }
 }
 
@@ -144,8 +112,6 @@ pub proof fn gcd_by_twos(x: Int, i: Int, y: Int, j: Int) {
 pub proof fn rests_are_coprime(a: Int, b: Int, a_rest: Int, b_rest: Int) {
   require b != 0, a_rest * true_gcd(a, b) == a, b_rest * true_gcd(a, b) == b
   claim true_gcd(a_rest, b_rest) == 1
-
-  gcd_scales(true_gcd(a, b), a_rest, b_rest)
 }
 
 pub proof fn factors_are_coprime(a: Int, i: Int, b: Int, j: Int) {
@@ -164,14 +130,11 @@ pub proof fn sum_is_coprime(x: Int, p: Int, y: Int, q: Int, shared: Int) {
   claim true_gcd(total, shared * p * q) == true_gcd(total, shared)
 
   gcd_ignores_multiples(p, x * q, y)
-  gcd_ignores_coprime(p, x, q)
-  gcd_ignores_order(p, total)
+
+  // Only x * q could share a factor with p, and neither x nor q does. It's the same for q.
   prove true_gcd(total, p) == 1
   gcd_ignores_order(p, q)
   gcd_ignores_multiples(q, y * p, x)
-  gcd_ignores_coprime(q, y, p)
-  gcd_ignores_order(q, total)
-  prove true_gcd(total, q) == 1
   gcd_ignores_coprime(total, shared * p, q)
   gcd_ignores_coprime(total, shared, p)
 }
@@ -180,10 +143,7 @@ pub proof fn products_are_coprime(a: Int, b: Int, c: Int, d: Int) {
   require true_gcd(a, c) == 1, true_gcd(a, d) == 1, true_gcd(b, c) == 1, true_gcd(b, d) == 1
   claim true_gcd(a * b, c * d) == 1
 
-  gcd_ignores_coprime(a, c, d)
   gcd_ignores_coprime(b, c, d)
   gcd_ignores_order(a, c * d)
-  gcd_ignores_order(b, c * d)
   gcd_ignores_coprime(c * d, a, b)
-  gcd_ignores_order(a * b, c * d)
 }

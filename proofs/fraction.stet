@@ -32,8 +32,6 @@ proof fn is_multiple_of_reduced(top: Int, bottom: Int, n: Int, d: Int) {
 
   divisors.gcd_scales(d, top, bottom)
   divisors.gcd_scales(bottom, n, d)
-  prove bottom == factor * d
-  prove top * d == factor * n * d
 }
 
 // So if the reduced fraction doesn't fit, no way to write it does.
@@ -46,7 +44,6 @@ proof fn fits_only_if_reduced_does(top: Int, bottom: Int, n: Int, d: Int) {
       if y > 0 and x * bottom == top * y { is_in_words(n, d) }
     }
   } by {
-    prove (n * y) * bottom == (x * d) * bottom
     is_multiple_of_reduced(x, y, n, d)
   }
 }
@@ -89,9 +86,6 @@ proof fn crosswise(a: Fraction, top: Int, bottom: Int, a_n: Int, a_d: Int, b_n: 
   divisors.gcd_ignores_order(a.denominator, top)
   divisors.rests_are_coprime(top, a.denominator, b_n, a_d)
   divisors.products_are_coprime(a_n, b_n, a_d, b_d)
-  prove a_d > 0 and b_d > 0
-  prove a.numerator * top == (a_n * b_n) * (falling * rising)
-  prove a.denominator * bottom == (a_d * b_d) * (falling * rising)
 }
 
 proof fn magnitudes_cancel_crosswise(a: Fraction, negates: Bool, top: Int, bottom: Int) {
@@ -110,7 +104,6 @@ proof fn magnitudes_cancel_crosswise(a: Fraction, negates: Bool, top: Int, botto
 
   divisors.gcd_ignores_signs(top, bottom)
   divisors.gcd_divides(own_top, bottom)
-  divisors.gcd_divides(top, a.denominator)
   divisors.gcd_ignores_signs(a.numerator, bottom)
   divisors.gcd_ignores_signs(a.denominator, top)
   divisors.gcd_ignores_order(a.denominator, top)
@@ -169,11 +162,7 @@ proof fn sum_cancels_by_denominators(
   divisors.sum_is_coprime(a.numerator, a_rest, added, b_rest, common)
   divisors.gcd_ignores_order(common, total)
   spec least = common * a_rest * b_rest
-  prove least == (b_left * a_rest) * cancels
   canceling(total, least, cancels, n, b_left * a_rest)
-  prove cross_sum(a, b, subtracts) == total * common
-  prove a.denominator * b.denominator == least * common
-  multiply_both_sides(n * least, total * (b_left * a_rest), common)
 }
 
 // This is quick_sum's reasoning, which is Knuth's again, but on the odd parts of the denominators.
@@ -201,10 +190,6 @@ proof fn sum_cancels_by_odd_parts(
   divisors.gcd_divides(a_odd, b_odd)
   spec p = a_odd / shared
   spec q = b_odd / shared
-  prove a_odd == p * shared and b_odd == q * shared
-  prove p % 2 == 1 and q % 2 == 1
-  prove a.denominator == p * (shared * (1 << a_twos))
-  prove b.denominator == q * (shared * (1 << b_twos))
   spec x = a.numerator * (1 << b_twos)
   spec y = added * (1 << a_twos)
   spec total = x * q + y * p
@@ -214,10 +199,8 @@ proof fn sum_cancels_by_odd_parts(
   is_coprime_to_numerator(a, p, shared * (1 << a_twos))
   is_coprime_to_numerator(b, q, shared * (1 << b_twos))
   divisors.gcd_ignores_twos(p, a.numerator, b_twos)
-  divisors.gcd_ignores_twos(q, added, a_twos)
   divisors.sum_is_coprime(x, p, y, q, shared)
   divisors.gcd_scales(shared, total, shared * p * q)
-  prove a_odd * b_odd == shared * (shared * p * q)
   prove true_gcd(top, a_odd * b_odd) == shared * true_gcd(total, shared)
 
   prove magnitude(top) == shared * max(total, -total)
@@ -226,8 +209,6 @@ proof fn sum_cancels_by_odd_parts(
   divisors.gcd_ignores_signs(shared, total)
   odd.odd_part_of_product(u64(a.denominator), u64(b.denominator), u64(bottom))
   odd.gcd_by_odd_part(bottom, top)
-  divisors.gcd_ignores_order(top, bottom)
-  divisors.gcd_ignores_order(top, a_odd * b_odd)
   divisors.gcd_ignores_signs(a_odd * b_odd, top)
   prove true_gcd(top, bottom) == (1 << shared_twos(top, bottom)) * true_gcd(top, a_odd * b_odd)
 }

@@ -15,8 +15,6 @@ proof fn gcds_are_right(row: Int, n: Int) {
   claim 2 * Int(small_gcds.halves[row * row + n]) + 1 == true_gcd(2 * row + 1, n)
 
   prove has_gcd(small_gcds.halves, row, n)
-
-  divisors.gcd_ignores_order(2 * row + 1, n)
 }
 
 proof fn seed_has_nine_bits(value: u64) {
@@ -76,18 +74,6 @@ proof fn inverse_divides_wide(odd: Odd, n: i128) {
   require n % odd.value == 0
 
   claim (found - quotient) % (1 << 64) == 0
-
-  spec low = Int.wrap(n)
-  spec inverse = Int.wrap(odd.inverse)
-  prove (odd.value * inverse - 1) % (1 << 64) == 0
-  divisors.factor_of_sum(1 << 64, low - n, odd.value * inverse - 1, inverse, quotient)
-  prove n == quotient * odd.value
-  prove (low * inverse - quotient) % (1 << 64) == 0
-}
-
-pub proof fn shift_is_exact(n: Int, twos: Twos) {
-  require Int.min_value() <= n <= Int.max_value(), twos <= n.trailing_zeros()
-  claim (n >> twos) * (1 << twos) == n
 }
 
 // A multiple of d * 2^twos can be shifted first, and then divided.
@@ -98,9 +84,6 @@ pub proof fn wide_divides_in_two_steps(n: Int, twos: Twos, d: Int) {
 
   claim (n >> twos) % d == 0 and (n >> twos) / d == quotient
   claim quotient * ((1 << twos) * d) == n
-
-  prove n == (quotient * d) * (1 << twos)
-  prove n >> twos == quotient * d
 }
 
 pub proof fn divides_in_two_steps(n: Int, twos: Twos, odd: Odd) {
@@ -117,10 +100,8 @@ pub proof fn divides_in_three_steps(n: Int, twos: Twos, first: Odd, second: Odd)
 
   claim second.divide(first.divide(n >> twos)) * factor == n
 
-  prove n == (n / factor * second.value) * ((1 << twos) * first.value)
   divides_in_two_steps(n, twos, first)
   prove first.divide(n >> twos) == n / factor * second.value
-  prove second.divide(first.divide(n >> twos)) == n / factor
 }
 
 proof fn residue_keeps_gcd(odd: Odd, n: u64) {
@@ -152,8 +133,6 @@ proof fn high_word_keeps_gcd(odd: Odd, n: i128) {
   spec short = (n >> 64) - odd.residue(low)
   claim true_gcd(odd.value, max(short, -short)) == true_gcd(odd.value, n)
 
-  prove n == (n >> 64) * (1 << 64) + low
-  prove n == (low *% odd.inverse) * odd.value + short * (1 << 64)
   divisors.gcd_ignores_multiples(odd.value, short * (1 << 64), low *% odd.inverse)
   divisors.gcd_ignores_twos(odd.value, short, 64)
   divisors.gcd_ignores_signs(odd.value, short)
@@ -173,12 +152,8 @@ pub proof fn gcd_by_odd_part(n: Int, other: Int) {
   claim true_gcd(n, other) == (1 << shared_twos(other, n)) * true_gcd(part, magnitude(other))
 
   magnitude_keeps_twos(n)
-  magnitude_keeps_twos(other)
   divisors.gcd_ignores_signs(n, other)
-  if other == 0 {
-    divisors.gcd_with_zero(n)
-    divisors.gcd_with_zero(part)
-  } else {
+  if other != 0 {
     spec other_part = odd_part(magnitude(other))
     divisors.gcd_by_twos(part, n.trailing_zeros(), other_part, other.trailing_zeros())
     divisors.gcd_ignores_twos(part, other_part, other.trailing_zeros())
@@ -222,7 +197,7 @@ pub proof fn gcd_with_wide(odd: Int, most: Twos, n: i128) {
 
   spec rest = n >> twos
   spec left = odd * (1 << (most - twos))
-  prove n == (1 << twos) * rest and (twos == most or rest % 2 != 0) by { cases twos }
+  prove n == (1 << twos) * rest and (twos == most or rest % 2 != 0)
   shift_of_sum(most - twos, twos)
   prove (1 << most) * odd == (1 << twos) * left
   divisors.gcd_scales(1 << twos, left, rest)
@@ -241,7 +216,6 @@ proof fn odd_part_is_unique(x: Int, i: Int, y: Int, j: Int) {
   divisors.gcd_ignores_twos(y, y, j)
   divisors.gcd_with_itself(x)
   divisors.gcd_with_itself(y)
-  divisors.gcd_ignores_order(x, y)
 }
 
 pub proof fn odd_part_of_product(a: u64, b: u64, product: u64) {
@@ -253,7 +227,5 @@ pub proof fn odd_part_of_product(a: u64, b: u64, product: u64) {
 
   spec twos = a.trailing_zeros() + b.trailing_zeros()
   shift_of_sum(a.trailing_zeros(), b.trailing_zeros())
-  prove product == both * (1 << twos)
-  prove both % 2 == 1
   odd_part_is_unique(odd_part(product), product.trailing_zeros(), both, twos)
 }

@@ -9,10 +9,6 @@ proof fn division_keeps_gcd(a: u64, b: u64) {
 
   claim true_gcd(a, b) == true_gcd(smaller, rest)
   claim if rest == 0 { true_gcd(a, b) == smaller }
-
-  divisors.gcd_ignores_order(a, b)
-  divisors.gcd_ignores_multiples(smaller, rest, max(a, b) / smaller)
-  divisors.gcd_with_zero(smaller)
 }
 
 pub proof fn splits_into_twos(n: u64) {
