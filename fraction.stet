@@ -14,7 +14,7 @@ part proofs/fraction
 must not panic
 
 import ./divisors { true_gcd }
-import ./odd { Odd, odd_part, shared_twos, small_common_factor }
+import ./odd { Odd, Twos, common_factor, odd_part, shared_twos, small_common_factor }
 import ./words { Magnitude, gcd, magnitude, rounded_share, rounds_to, wide_product }
 
 pub type Denominator = Int where it > 0
@@ -51,6 +51,8 @@ pub spec fn Fraction.is_exactly(self, top: Int, bottom: Int) -> Bool {
 
 // Some pair of words has the value top / bottom, in lowest terms or not. `any` only covers 64 bits.
 pub spec fn fits(top: Int, bottom: Int) -> Bool {
+  opaque
+
   any n: Int {
     any d: Int { d > 0 and n * bottom == top * d }
   }
@@ -179,20 +181,8 @@ inline fn quick_sum(a: Fraction, b: Fraction, subtracts: Bool) -> Fraction? {
     sum.is_exactly(cross_sum(a, b, subtracts), a.denominator * b.denominator)
   }
 
-  a_odd = odd_part(u64(a.denominator))
-  b_odd = odd_part(u64(b.denominator))
-  smaller = try Odd.small(min(a_odd, b_odd))
-  larger = max(a_odd, b_odd)
-
-  // When a length is added to a position, one odd part nearly always divides the other, and a
-  // branch is quicker than the table. For the gap between two voices, it would be mispredicted.
-  shared = if not subtracts and smaller.divides(larger) {
-    smaller
-  } else {
-    smaller.small_gcd(larger)
-  }
-
-  prove shared.value == true_gcd(a_odd, b_odd)
+  shared =
+    try small_shared_part(odd_part(u64(a.denominator)), odd_part(u64(b.denominator)), subtracts)
 
   // These don't use `shared`, so they needn't wait for it.
   left = try a.numerator.checked_mul(b.denominator)
@@ -201,22 +191,39 @@ inline fn quick_sum(a: Fraction, b: Fraction, subtracts: Bool) -> Fraction? {
   bottom = try Denominator.of(try a.denominator.checked_mul(b.denominator))
   twos = shared_twos(top, bottom)
 
-  proof sum_cancels_by_odd_parts(a, b, subtracts, top, bottom)
-  cancels = shared.small_gcd(shared.divide_magnitude(magnitude(top)))
-  prove true_gcd(top, bottom) == (1 << twos) * shared.value * cancels.value
+  proof sum_cancels_by_odd_parts(a, b, subtracts, top, bottom, shared.value)
+  rest = shared.divide_magnitude(magnitude(top))
+  prove rest == magnitude(top) / shared.value
+  cancels = shared.small_gcd(rest)
+  cancel(top, bottom, twos, shared, cancels)
+}
+
+// Returns the greatest common divisor of two odd parts, or none unless one of them is small.
+inline fn small_shared_part(a_odd: u64, b_odd: u64, subtracts: Bool) -> Odd? {
+  proved require a_odd % 2 == 1 and b_odd % 2 == 1
+  claim if result is some(shared) { shared.value == true_gcd(a_odd, b_odd) }
+
+  smaller = try Odd.small(min(a_odd, b_odd))
+  larger = max(a_odd, b_odd)
+  proof divisors.gcd_ignores_order(a_odd, b_odd)
+
+  // When a length is added to a position, one odd part nearly always divides the other, and a
+  // branch is quicker than the table. For the gap between two voices, it would be mispredicted.
+  if not subtracts and smaller.divides(larger) { smaller } else { smaller.small_gcd(larger) }
+}
+
+// Divides top and bottom by their greatest common divisor, which is given as three factors.
+inline fn cancel(top: Int, bottom: Denominator, twos: Twos, first: Odd, second: Odd) -> Fraction? {
+  proved require true_gcd(top, bottom) == (1 << twos) * first.value * second.value
+  claim if result is some(reduced) { reduced.is_exactly(top, bottom) }
+
   proof divisors.gcd_divides(top, bottom)
-  proof odd.divides_in_three_steps(top, twos, shared, cancels)
-  proof canceling(
-    top,
-    bottom,
-    true_gcd(top, bottom),
-    cancels.divide(shared.divide(top >> twos)),
-    cancels.divide(shared.divide(bottom >> twos)),
-  )
-  Fraction {
-    numerator: cancels.divide(shared.divide(top >> twos)),
-    denominator: try Denominator.of(cancels.divide(shared.divide(bottom >> twos))),
-  }
+  proof odd.divides_in_three_steps(top, twos, first, second)
+  proof odd.divides_in_three_steps(bottom, twos, first, second)
+  numerator = second.divide(first.divide(top >> twos))
+  denominator = second.divide(first.divide(bottom >> twos))
+  proof canceling(top, bottom, true_gcd(top, bottom), numerator, denominator)
+  Fraction { numerator, denominator: try Denominator.of(denominator) }
 }
 
 // This is Knuth's method (The Art of Computer Programming, 4.5.1). Over the least common
@@ -229,42 +236,26 @@ fn general_sum(a: Fraction, b: Fraction, subtracts: Bool) -> Fraction fails Erro
   claim if succeeds { result.is_exactly(top, bottom) }
   claim if fails { fails :overflow and not fits(top, bottom) }
 
-  a_odd = odd_part(u64(a.denominator))
-  b_odd = odd_part(u64(b.denominator))
-  shared = Odd(min(a_odd, b_odd)).gcd(max(a_odd, b_odd))
-  most_twos = shared_twos(a.denominator, b.denominator)
-
-  // Between them, those two make the denominators' greatest common divisor.
-  spec common = true_gcd(a.denominator, b.denominator)
-  proof odd.gcd_by_odd_parts(a.denominator, b.denominator)
-  prove common == (1 << most_twos) * shared.value
+  shared = common_factor(a.denominator, b.denominator)
   proof divisors.gcd_divides(a.denominator, b.denominator)
-  proof odd.divides_in_two_steps(a.denominator, most_twos, shared)
-  proof odd.divides_in_two_steps(b.denominator, most_twos, shared)
-
-  a_rest = shared.divide(a.denominator >> most_twos)
-  b_rest = shared.divide(b.denominator >> most_twos)
+  a_rest = shared.divide(a.denominator)
+  b_rest = shared.divide(b.denominator)
   left = wide_product(a.numerator, b_rest)
   right = wide_product(b.numerator, a_rest)
   total = if subtracts { left - right } else { left + right }
 
   cancels = shared.wide_gcd(total)
-  twos = min(most_twos, Int.wrap(total).trailing_zeros())
-  proof odd.gcd_with_wide(shared.value, most_twos, total)
-  prove true_gcd(common, total) == (1 << twos) * cancels.value
-  proof divisors.gcd_divides(common, total)
-  proof divisors.factor_of_factor(true_gcd(common, total), common, b.denominator)
-  proof odd.divides_in_two_steps(b.denominator, twos, cancels)
-  proof odd.wide_divides_in_two_steps(total, twos, cancels.value)
+  proof divisors.gcd_divides(shared.value(), total)
+  proof divisors.factor_of_factor(cancels.value(), shared.value(), b.denominator)
+  b_left = cancels.divide(b.denominator)
 
   // What's left is in lowest terms, so if it doesn't fit, nothing does.
-  spec reduced = (total >> twos) / cancels.value
-  spec b_left = cancels.divide(b.denominator >> twos)
+  spec reduced = total / cancels.value()
   proof sum_cancels_by_denominators(a, b, subtracts, a_rest, b_rest, total, reduced, b_left)
   proof fits_only_if_reduced_does(top, bottom, reduced, b_left * a_rest)
   Fraction {
-    numerator: cancels.divide_wide(total >> twos) else fail :overflow,
-    denominator: cancels.divide(b.denominator >> twos).checked_mul(a_rest) else fail :overflow,
+    numerator: cancels.divide_wide(total) else fail :overflow,
+    denominator: b_left.checked_mul(a_rest) else fail :overflow,
   }
 }
 
@@ -429,6 +420,7 @@ fn general_ticks(a: Fraction, ticks_per_unit: Int, rounding: Round) -> Int fails
   spec exact = a.numerator * ticks_per_unit
 
   claim if succeeds { rounds_to(result, exact, a.denominator, rounding) }
+  claim if fails { max(exact, -exact) > Int.max_value() * a.denominator }
   claim if fails {
     every n: Int { not rounds_to(n, exact, a.denominator, rounding) }
   }

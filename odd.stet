@@ -217,7 +217,24 @@ pub inline fn Odd.divide_wide(self, n: i128) -> Int? {
 // A common factor, as the twos to shift out and the odd number that's left.
 pub type Factor { twos: Twos, odd: Odd }
 
-pub spec fn Factor.value(self) -> Int { (1 << @twos) * @odd.value }
+pub spec fn Factor.value(self) -> Int {
+  opaque
+
+  claim result > 0
+
+  (1 << @twos) * @odd.value
+}
+
+// Returns the greatest common divisor of two positive numbers.
+pub inline fn common_factor(a: Int, b: Int) -> Factor {
+  require a > 0, b > 0
+  claim result.value() == true_gcd(a, b)
+
+  proof gcd_by_odd_parts(a, b)
+  a_odd = odd_part(u64(a))
+  b_odd = odd_part(u64(b))
+  Factor { odd: Odd(min(a_odd, b_odd)).gcd(max(a_odd, b_odd)), twos: shared_twos(a, b) }
+}
 
 // Returns the greatest common divisor, or none unless a or b has an odd part that's small. It tries
 // b first, so pass a ratio's part there, and the compiler can use what it knows of it.
@@ -244,4 +261,24 @@ pub inline fn Factor.divide(self, n: Int) -> Int {
 
   proof if n % @value() == 0 { divides_in_two_steps(n, @twos, @odd) }
   @odd.divide(n >> @twos)
+}
+
+// Returns the greatest common divisor with a number that has two words.
+pub inline fn Factor.wide_gcd(self, n: i128) -> Factor {
+  claim result.value() == true_gcd(@value(), n)
+
+  proof gcd_with_wide(@odd.value, @twos, n)
+  Factor { odd: @odd.wide_gcd(n), twos: min(@twos, Int.wrap(n).trailing_zeros()) }
+}
+
+// Divides a multiple that has two words, and returns none if the quotient doesn't fit in one.
+pub inline fn Factor.divide_wide(self, n: i128) -> Int? {
+  spec quotient = n / @value()
+
+  proved require n % @value() == 0
+  claim if result is some(exact) { exact == quotient }
+  claim (result is not none) == (Int.min_value() <= quotient <= Int.max_value())
+
+  proof wide_divides_in_two_steps(n, @twos, @odd.value)
+  @odd.divide_wide(n >> @twos)
 }

@@ -1,18 +1,14 @@
 // Rules about several calls together. Each function makes the calls as a sequencer would, and is
 // only here to be proved.
 import ./fraction { Fraction }
-import ./subdividing { has_room, is_partway }
+import ./subdividing { has_room, is_barline, is_partway }
 
 // Divides a bar into equal parts, and moves a playhead from `start` past each of them.
 pub fn play_equal_parts(start: Fraction, bar: Fraction, count: Int) -> Fraction {
-  spec top = start.numerator * bar.denominator + bar.numerator * start.denominator
-  spec bottom = start.denominator * bar.denominator
-
   require count > 0
 
   // It lands on the barline.
-  claim if succeeds { result.is_exactly(top, bottom) }
-  claim if succeeds { result == start.add(bar) }
+  claim if succeeds { is_barline(result, start, bar) }
 
   // It gets there, unless the numbers are too large to put over one denominator.
   claim if has_room(start, bar, count) { succeeds }

@@ -5,8 +5,18 @@ pub module
 
 import ./fraction { Fraction }
 
+// The position is exactly start + bar.
+pub spec fn is_barline(position: Fraction, start: Fraction, bar: Fraction) -> Bool {
+  position.is_exactly(
+    start.numerator * bar.denominator + bar.numerator * start.denominator,
+    start.denominator * bar.denominator,
+  )
+}
+
 // Over the product of the two denominators and the count, every position's parts fit in words.
 pub spec fn has_room(start: Fraction, bar: Fraction, count: Int) -> Bool {
+  opaque
+
   reach = max(start.numerator, -start.numerator) * bar.denominator
     + max(bar.numerator, -bar.numerator) * start.denominator
   max(reach, start.denominator * bar.denominator) * count <= Int.max_value()
@@ -25,6 +35,8 @@ pub spec fn is_partway(
   done: Int,
   count: Int,
 ) -> Bool {
+  opaque
+
   position.is_exactly(
     top_after(start, bar, done, count),
     start.denominator * bar.denominator * count,
@@ -38,6 +50,15 @@ pub proof fn part_fits(start: Fraction, bar: Fraction, count: Int) {
   if has_room(start, bar, count) {
     fraction.fits_as(bar.numerator, bar.denominator * count, bar.numerator, bar.denominator * count)
   }
+}
+
+proof fn keeps_value(a: Fraction, top: Int, bottom: Int, n: Int, d: Int) {
+  require a.is_exactly(top, bottom), d != 0, n * bottom == top * d
+  claim a.is_exactly(n, d)
+
+  // Both sides are top * a.denominator * d.
+  multiply_both_sides(a.numerator * bottom, top * a.denominator, d)
+  multiply_both_sides(n * bottom, top * d, a.denominator)
 }
 
 // Adding one more part leaves the position one part further on.
@@ -58,16 +79,18 @@ pub proof fn next_part(
   require part.is_exactly(bar.numerator, bar.denominator * count)
 
   claim every sum: Fraction {
-    if sum.is_exactly(top, bottom) { sum.is_exactly(next, common) }
+    if is_barline(sum, position, part) { is_partway(sum, start, bar, done + 1, count) }
   }
 
   claim if has_room(start, bar, count) { fraction.fits(top, bottom) }
 
+  // Both terms of the sum are put over the common denominator.
+  prove part.numerator * common == (bar.numerator * start.denominator) * part.denominator
   prove next * bottom == top * common
   prove every sum: Fraction {
-    if sum.is_exactly(top, bottom) { sum.is_exactly(next, common) }
+    if is_barline(sum, position, part) { is_partway(sum, start, bar, done + 1, count) }
   } by {
-    prove (sum.numerator * common) * bottom == (next * sum.denominator) * bottom
+    keeps_value(sum, top, bottom, next, common)
   }
 
   if has_room(start, bar, count) {
@@ -79,17 +102,18 @@ pub proof fn next_part(
 }
 
 pub proof fn ends_on_barline(end: Fraction, start: Fraction, bar: Fraction, count: Int) {
-  spec top = start.numerator * bar.denominator + bar.numerator * start.denominator
+  require count > 0, is_partway(end, start, bar, count, count)
+  claim is_barline(end, start, bar)
+}
+
+// So a playhead that's on the barline is `==` to any other fraction that is.
+pub proof fn barline_is_unique(a: Fraction, b: Fraction, start: Fraction, bar: Fraction) {
   spec bottom = start.denominator * bar.denominator
 
-  require count > 0, is_partway(end, start, bar, count, count)
+  require is_barline(a, start, bar), is_barline(b, start, bar)
 
-  claim end.is_exactly(top, bottom)
-  claim end == start.add(bar)
+  claim a == b
 
-  fraction.fits_as(top, bottom, end.numerator, end.denominator)
-  spec barline = start.add(bar)
-  prove (end.numerator * barline.denominator) * bottom
-    == (barline.numerator * end.denominator) * bottom
-  fraction.equal_values_look_identical(end, barline)
+  prove (a.numerator * b.denominator) * bottom == (b.numerator * a.denominator) * bottom
+  fraction.equal_values_look_identical(a, b)
 }

@@ -22,10 +22,8 @@ pub fn gcd(a: u64, b: u64) -> u64 {
 
   shared_twos = (smaller | rest).trailing_zeros()
   var x = smaller >> smaller.trailing_zeros(), y = rest >> rest.trailing_zeros()
-  spec most = smaller >> shared_twos
   proof odd_parts_keep_gcd(smaller, rest)
   while x != y {
-    invariant 1 <= x <= most and 1 <= y <= most
     invariant x % 2 == 1 and y % 2 == 1 and (1 << shared_twos) * true_gcd(x, y) == true_gcd(a, b)
     decreases max(x, y)
 
@@ -37,6 +35,7 @@ pub fn gcd(a: u64, b: u64) -> u64 {
   }
 
   proof divisors.gcd_with_itself(x)
+  proof divisors.gcd_divides(a, b)
   x << shared_twos
 }
 

@@ -21,7 +21,7 @@ pub fn Rhythm.play<E>(
   strike: fn(Fraction) fails E,
 ) -> Fraction {
   // However its tuplets are nested, a rhythm takes up just the length that it's given.
-  claim if succeeds { result == start.add(length) }
+  claim if succeeds { subdividing.is_barline(result, start, length) }
 
   match self {
     :hit => {

@@ -172,11 +172,12 @@ proof fn sum_cancels_by_odd_parts(
   subtracts: Bool,
   top: Int,
   bottom: Int,
+  shared: Int,
 ) {
   spec a_odd = odd_part(u64(a.denominator))
   spec b_odd = odd_part(u64(b.denominator))
-  spec shared = true_gcd(a_odd, b_odd)
 
+  require shared == true_gcd(a_odd, b_odd)
   require top == cross_sum(a, b, subtracts), Int.min_value() <= top <= Int.max_value()
   require bottom == a.denominator * b.denominator, bottom <= Int.max_value()
 

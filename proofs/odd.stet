@@ -77,7 +77,7 @@ proof fn inverse_divides_wide(odd: Odd, n: i128) {
 }
 
 // A multiple of d * 2^twos can be shifted first, and then divided.
-pub proof fn wide_divides_in_two_steps(n: Int, twos: Twos, d: Int) {
+proof fn wide_divides_in_two_steps(n: Int, twos: Twos, d: Int) {
   spec quotient = n / ((1 << twos) * d)
 
   require d > 0, n % ((1 << twos) * d) == 0
@@ -86,7 +86,7 @@ pub proof fn wide_divides_in_two_steps(n: Int, twos: Twos, d: Int) {
   claim quotient * ((1 << twos) * d) == n
 }
 
-pub proof fn divides_in_two_steps(n: Int, twos: Twos, odd: Odd) {
+proof fn divides_in_two_steps(n: Int, twos: Twos, odd: Odd) {
   require Int.min_value() <= n <= Int.max_value(), n % ((1 << twos) * odd.value) == 0
   claim odd.divide(n >> twos) * ((1 << twos) * odd.value) == n
 
@@ -160,7 +160,7 @@ pub proof fn gcd_by_odd_part(n: Int, other: Int) {
   }
 }
 
-pub proof fn gcd_by_odd_parts(a: Int, b: Int) {
+proof fn gcd_by_odd_parts(a: Int, b: Int) {
   spec x = odd_part(u64(a))
   spec y = odd_part(u64(b))
 
@@ -188,7 +188,7 @@ pub proof fn gcd_with_power_of_two(a: Int, b: Int) {
 }
 
 // The low word of n is enough to count the twos that it shares with odd * 2^most.
-pub proof fn gcd_with_wide(odd: Int, most: Twos, n: i128) {
+proof fn gcd_with_wide(odd: Int, most: Twos, n: i128) {
   spec twos = min(most, Int.wrap(n).trailing_zeros())
 
   require odd % 2 == 1
