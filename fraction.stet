@@ -205,7 +205,6 @@ inline fn small_shared_part(a_odd: u64, b_odd: u64, subtracts: Bool) -> Odd? {
 
   smaller = try Odd.small(min(a_odd, b_odd))
   larger = max(a_odd, b_odd)
-  proof divisors.gcd_ignores_order(a_odd, b_odd)
 
   // When a length is added to a position, one odd part nearly always divides the other, and a
   // branch is quicker than the table. For the gap between two voices, it would be mispredicted.
@@ -219,6 +218,8 @@ inline fn cancel(top: Int, bottom: Denominator, twos: Twos, first: Odd, second: 
 
   proof divisors.gcd_divides(top, bottom)
   proof odd.divides_in_three_steps(top, twos, first, second)
+
+  // The bottom divides as exactly as the top does.
   proof odd.divides_in_three_steps(bottom, twos, first, second)
   numerator = second.divide(first.divide(top >> twos))
   denominator = second.divide(first.divide(bottom >> twos))
@@ -237,6 +238,8 @@ fn general_sum(a: Fraction, b: Fraction, subtracts: Bool) -> Fraction fails Erro
   claim if fails { fails :overflow and not fits(top, bottom) }
 
   shared = common_factor(a.denominator, b.denominator)
+
+  // A Factor can only divide its multiples.
   proof divisors.gcd_divides(a.denominator, b.denominator)
   a_rest = shared.divide(a.denominator)
   b_rest = shared.divide(b.denominator)
@@ -246,6 +249,8 @@ fn general_sum(a: Fraction, b: Fraction, subtracts: Bool) -> Fraction fails Erro
 
   cancels = shared.wide_gcd(total)
   proof divisors.gcd_divides(shared.value(), total)
+
+  // What cancels is part of what's shared, so b's denominator has it.
   proof divisors.factor_of_factor(cancels.value(), shared.value(), b.denominator)
   b_left = cancels.divide(b.denominator)
 

@@ -17,6 +17,7 @@ pub fn play_equal_parts(start: Fraction, bar: Fraction, count: Int) -> Fraction 
   part = bar.div(Fraction.whole(count))
   var position = start
   for done in 0..count {
+    // The playhead is `done` parts past the start.
     invariant is_partway(position, start, bar, done, count)
 
     proof subdividing.next_part(position, part, start, bar, done, count)

@@ -56,8 +56,10 @@ proof fn keeps_value(a: Fraction, top: Int, bottom: Int, n: Int, d: Int) {
   require a.is_exactly(top, bottom), d != 0, n * bottom == top * d
   claim a.is_exactly(n, d)
 
-  // Both sides are top * a.denominator * d.
+  // Times bottom, one side is top * a.denominator * d,
   multiply_both_sides(a.numerator * bottom, top * a.denominator, d)
+
+  // and so is the other.
   multiply_both_sides(n * bottom, top * d, a.denominator)
 }
 

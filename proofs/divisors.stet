@@ -58,7 +58,6 @@ pub proof fn gcd_scales(k: Int, a: Int, b: Int) {
 
   if b != 0 {
     gcd_scales(k, b, a % b)
-    gcd_ignores_multiples(k * b, k * (a % b), a / b)
     gcd_ignores_order(k * a, k * b)
   }
 }
@@ -69,9 +68,7 @@ pub proof fn gcd_ignores_coprime(a: Int, b: Int, k: Int) {
   claim true_gcd(a, b * k) == true_gcd(a, b)
 
   spec d = true_gcd(a, b * k)
-  if a == 0 {
-    gcd_with_zero(k)
-  } else if b != 0 {
+  if a != 0 and b != 0 {
     gcd_of_sums(a, b, 1, 0, 0, k)
     spec size = max(b, -b)
     gcd_divides(a, b * k)

@@ -198,8 +198,6 @@ proof fn gcd_with_wide(odd: Int, most: Twos, n: i128) {
   spec rest = n >> twos
   spec left = odd * (1 << (most - twos))
   prove n == (1 << twos) * rest and (twos == most or rest % 2 != 0)
-  shift_of_sum(most - twos, twos)
-  prove (1 << most) * odd == (1 << twos) * left
   divisors.gcd_scales(1 << twos, left, rest)
   divisors.gcd_ignores_twos(odd, rest, twos)
   if twos < most { divisors.gcd_by_twos(odd, most - twos, rest, 0) }
