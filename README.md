@@ -62,23 +62,44 @@ tables. An operation needs no loop, and takes about 10 ns, if a denominator is b
 twos are taken out, and the other numbers are modest too. Most tuplets are like that.
 
 ## What's proved
-These hold for every input.
-- No operation panics, and none allocates apart from printing.
-- A denominator is always positive.
+These hold for every input, on the quick paths and the general ones, and for every entry of the
+tables.
+- Every Fraction is in lowest terms with a positive denominator, so two are `==` exactly when they
+  have the same value.
+- Making, adding, subtracting, multiplying and dividing give the exact answer, if they give one.
+- They report an overflow only if no Int over a positive Int has that value.
 - Division by zero is reported exactly when the divisor, or the denominator that's given, is zero.
   `Fraction(n, d)` never fails if d is positive.
 - `compare` and `is_less_than` give the true order, and `floor` gives the true floor.
-- `to_ticks` is less than one tick from the exact product, and only fails if that product is further
-  from zero than the largest Int.
+- `to_ticks` rounds the exact product the way that's asked, in all seven ways, and overflows only if
+  that rounded answer isn't an Int.
+- No operation panics, and none allocates apart from printing. The two loops that find a greatest
+  common divisor always end.
+- If you divide a bar into any number of equal parts and add them to a position one by one, you end
+  exactly a bar later, or are told of an overflow (proved.stet).
+
+A position inside a bar can overflow although its barline fits. For one level of equal parts, that's
+proved not to happen if the start and the bar are small enough to go over one denominator with the
+count (`has_room` in subdividing.stet).
+
+The demo's `Rhythm.play` is also proved to end exactly a bar later, however its tuplets are nested,
+unless it fails. That covers the callbacks that this project gives it, so a copy of it is proved
+again in your project. subdividing.stet has the lemmas that it uses, which you can import.
+
+The proofs are of the source, and rely on the compiler and on what Stet's library claims of its own
+integer operations. If your program says `must not panic`, its first `stet prove` proves some of
+this again, which takes about half a minute.
 
 ## What's only tested
-- Making, adding, subtracting, multiplying and dividing give the exact answer, in lowest terms, and
-  overflow only when that doesn't fit. That `==` goes by value follows from the lowest terms.
-- `to_ticks` rounds in the direction that's asked for.
-- The parts of a subdivided bar add back to that bar.
+- A fraction's text reads back as its two parts, and a Set keeps one of each value.
+- The demo's hits fall where they're written, and its nested tuplets don't overflow.
+- Ordinary tuplets take the quick paths, and five million hits are placed within two seconds.
+- A caller that says `must not panic` can prove that (test/caller.sh).
 
-The first two are compared with school arithmetic on integers of any size (tests/model.tests). The
-four operations are tried on every pair of 438 fractions at the limits of a word, on every pair
-of small ones, on pairs around the end of the tables, on nested tuplets, and on random pairs with
-large factors to cancel. Every entry of the tables is compared with Euclid's algorithm. The third is
-tested on generated tuplets, and on each of the bars that are timed above.
+The arithmetic is also compared with school arithmetic on integers of any size (tests/model.tests),
+which shares nothing with the claims, and so would show a claim that said the wrong thing. The four
+operations are tried on every pair of 438 fractions at the limits of a word, on every pair of small
+ones, on pairs around the end of the tables, on nested tuplets, and on random pairs with large
+factors to cancel.
+
+No rule is left to a check at run time.

@@ -12,6 +12,7 @@ pub fn play_equal_parts(start: Fraction, bar: Fraction, count: Int) -> Fraction 
 
   // It gets there, unless the numbers are too large to put over one denominator.
   claim if has_room(start, bar, count) { succeeds }
+  claim if fails { fails :overflow }
 
   proof subdividing.part_fits(start, bar, count)
   part = bar.div(Fraction.whole(count))
