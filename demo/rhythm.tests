@@ -1,3 +1,7 @@
+import big { Integer }
+import random
+import ../tests/model { Outcome }
+
 type Count = Int where 1 <= it <= 13
 type Counts = List<Count> where it.size <= 3
 
@@ -22,4 +26,78 @@ test "a bar still closes when its last part is split by each prime up to 47" {
   }
 
   expect rhythm.play(fraction.zero, fraction.one, _ => {}) == fraction.one
+}
+
+test "the first count is the outermost tuplet's" {
+  triplet = Rhythm.tuplet([:hit, :hit, :hit])
+  expect nested([2, 3]) == :tuplet([triplet, triplet])
+}
+
+test "a tuplet with no parts is a division by zero" {
+  rhythm = Rhythm.tuplet([:hit, :tuplet([])])
+  expect rhythm.play(fraction.zero, fraction.one, _ => {}) fails :division_by_zero
+}
+
+// A note of 1/105^9 is fine enough that a position only has room for a few whole notes.
+test "a later bar can't be nested as deeply as the first" {
+  var rhythm = Rhythm.hit
+  for level in 0..27 {
+    rhythm = :tuplet(List.filled([7, 5, 3][level % 3] - 1, Rhythm.hit) + [rhythm])
+  }
+
+  expect rhythm.play(fraction.zero, fraction.one, _ => {}) == fraction.one
+  expect rhythm.play(Fraction.whole(10), fraction.one, _ => {}) fails :overflow
+}
+
+// A part's start and length, as integers of any size over one denominator.
+data Span { start: Integer, length: Integer, over: Integer }
+
+// The plain version of `play`, which finds where each part starts by multiplying, with no playhead.
+// It stops at the first length or position that no Fraction can hold.
+fn place(rhythm: Rhythm, span: Span, edit hits: List<Outcome>) -> Outcome {
+  if rhythm is :hit { hits.push(model.reduced(span.start, span.over)) }
+  if rhythm is :tuplet(parts) {
+    over = span.over.mul_int(parts.size)
+    share = model.reduced(span.length, over)
+    if share is not :exact(_, _) { return share }
+    for i, part in parts {
+      start = span.start.mul_int(parts.size).add(span.length.mul_int(i))
+      end = place(part, Span { start, length: span.length, over }, edit hits)
+      if end is not :exact(_, _) { return end }
+    }
+  }
+
+  model.reduced(span.start.add(span.length), span.over)
+}
+
+// One part of each tuplet holds the next level, and the others are hits, rests and triplets.
+fn uneven_rhythm(edit rng: random.Rng, depth: Int) -> Rhythm {
+  others = [Rhythm.hit, :hit, :rest, nested([3])]
+  var rhythm = Rhythm.hit
+  for _ in 0..depth {
+    var parts = List.filled_by(rng.below(20), _ => others[rng.below(others.size)])
+    parts.insert(rng.below(parts.size + 1), rhythm)
+    rhythm = :tuplet(parts)
+  }
+
+  rhythm
+}
+
+// The deeper of these overflow, and have to do so at the same hit as the model.
+test "every hit of an uneven rhythm agrees with the model" (seed: Int, eighths: i32, beats: i8) {
+  var rng = random.new(seed)
+  rhythm = uneven_rhythm(edit rng, rng.below(30))
+  bar = Span {
+    start: Integer.from_int(eighths),
+    length: Integer.from_int(beats),
+    over: Integer.from_int(8),
+  }
+
+  var hits = List<Outcome>(), written = List<Outcome>()
+  end = model.outcome(() => rhythm.play(Fraction(eighths, 8), Fraction(beats, 8), hit => {
+    hits.push(:exact(hit.numerator, hit.denominator))
+  }))
+
+  expect end == place(rhythm, bar, edit written)
+  expect hits == written
 }

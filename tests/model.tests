@@ -53,7 +53,7 @@ pub fn to_ticks(a: Fraction, ticks_per_unit: Int, rounding: Round) -> Int? {
 
 fn times(a: Int, b: Int) -> Integer { Integer.from_int(a).mul_int(b) }
 
-fn reduced(numerator: Integer, denominator: Integer) -> Outcome {
+pub fn reduced(numerator: Integer, denominator: Integer) -> Outcome {
   if denominator.is_zero() { return :division_by_zero }
   shared = numerator.magnitude.gcd(denominator.magnitude).to_integer().mul_int(denominator.sign())
   top = exact_quotient(numerator, shared).to_int() else return :overflow
