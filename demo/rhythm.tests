@@ -101,3 +101,14 @@ test "every hit of an uneven rhythm agrees with the model" (seed: Int, eighths: 
   expect end == place(rhythm, bar, edit written)
   expect hits == written
 }
+
+// Tuplets of one part, which can go on for ever, since they don't make a note any shorter.
+fn wrapped(depth: Int) -> Rhythm {
+  var rhythm = Rhythm.hit
+  for _ in 0..depth { rhythm = :tuplet([rhythm]) }
+  rhythm
+}
+
+test "a rhythm that's too deep for the stack is refused" {
+  expect wrapped(2_000_000).play(fraction.zero, fraction.one, _ => {}) fails _
+}
