@@ -5,6 +5,10 @@ import subdividing
 // A tuplet shares its length equally among its parts.
 pub type Rhythm = hit | rest | tuplet(List<Rhythm>)
 
+// No length that a Fraction can hold can be halved more than 125 times. So a rhythm only gets this
+// deep if it takes no time, or by tuplets of one part.
+const max_levels = 128
+
 // Returns tuplets inside tuplets, outermost first. [3, 5] is a quintuplet in each third.
 pub fn nested(counts: [Size]) -> Rhythm {
   var rhythm = Rhythm.hit
@@ -13,13 +17,16 @@ pub fn nested(counts: [Size]) -> Rhythm {
 }
 
 // Calls `strike` with the position of each hit, and returns where the last part ends. That's found
-// by adding up every part, as a sequencer's playhead does.
+// by adding up every part, as a sequencer's playhead does. A part that's inside `max_levels`
+// tuplets fails with TooDeep.
 pub fn Rhythm.play<E>(
   self,
   start: Fraction,
   length: Fraction,
   strike: fn(Fraction) fails E,
 ) -> Fraction {
+  max_depth max_levels
+
   // However its tuplets are nested, a rhythm takes up just the length that it's given.
   claim if succeeds { subdividing.is_barline(result, start, length) }
 

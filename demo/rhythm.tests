@@ -94,9 +94,13 @@ test "every hit of an uneven rhythm agrees with the model" (seed: Int, eighths: 
   }
 
   var hits = List<Outcome>(), written = List<Outcome>()
-  end = model.outcome(() => rhythm.play(Fraction(eighths, 8), Fraction(beats, 8), hit => {
-    hits.push(:exact(hit.numerator, hit.denominator))
-  }))
+  end = model.outcome(() => {
+    rhythm.play(Fraction(eighths, 8), Fraction(beats, 8), hit => {
+      hits.push(:exact(hit.numerator, hit.denominator))
+    }) catch TooDeep(_) {
+      panic("it's at most 30 deep")
+    }
+  })
 
   expect end == place(rhythm, bar, edit written)
   expect hits == written
@@ -110,5 +114,15 @@ fn wrapped(depth: Int) -> Rhythm {
 }
 
 test "a rhythm that's too deep for the stack is refused" {
-  expect wrapped(2_000_000).play(fraction.zero, fraction.one, _ => {}) fails _
+  expect wrapped(127).play(fraction.zero, fraction.one, _ => {}) == fraction.one
+  expect wrapped(each(128, 2_000_000)).play(fraction.zero, fraction.one, _ => {}) fails TooDeep {}
+}
+
+test "the longest bar can be halved until its notes overflow, and isn't too deep" {
+  longest = Fraction.whole(Int.min_value())
+  var rhythm = Rhythm.hit
+  for _ in 0..125 { rhythm = :tuplet([rhythm, :hit]) }
+
+  expect rhythm.play(fraction.zero, longest, _ => {}) == longest
+  expect Rhythm.tuplet([rhythm, :hit]).play(fraction.zero, longest, _ => {}) fails :overflow
 }
