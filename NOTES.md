@@ -5,6 +5,9 @@
   the most negative integer therefore overflows, though an unsigned word could hold its 2^63.
 - Does "reduces by binary greatest common divisor" allow shortcuts through that algorithm? It does
   here: one multiplication stands for 64 of its steps, and a table of its own answers for the last.
+- Is it enough that a bar's parts either add back to it or report an overflow? It is here, since a
+  position inside a bar may not fit in two words when its barline does. README.md says how deep
+  tuplets can go. More room would take a position that keeps its bar's number in a third word.
 
 ## Rules that must always hold
 1. An answer is exact. Nothing is rounded or wrapped unless I ask for it to be rounded.

@@ -48,7 +48,12 @@ sort with `hits.sort_with((a, b) => a.is_less_than(b))`.
     stet build demo/main.stet -o tmp/demo && tmp/demo
 
 It draws a bar of four rhythms, and shows where each ends with exact lengths and with rounded ones.
-demo/rhythm.stet is the core of a sequencer, and is short enough to start from.
+demo/rhythm.stet is the core of a sequencer, and is short enough to start from. In your copy, import
+`rhythm/fraction` and `rhythm/fraction/subdividing`.
+
+Its `Rhythm.play` fails with `:overflow` if a length or a position doesn't fit, with
+`:division_by_zero` for a tuplet of no parts, and with `TooDeep` for tuplets that are nested 128
+deep. The hits before that point have already been played.
 
 ## Speed
     stet build test/score.stet -o tmp/score && tmp/score
@@ -73,14 +78,17 @@ tables.
 - `compare` and `is_less_than` give the true order, and `floor` gives the true floor.
 - `to_ticks` rounds the exact product the way that's asked, in all seven ways, and overflows only if
   that rounded answer isn't an Int.
-- No operation panics, and none allocates apart from printing. The two loops that find a greatest
-  common divisor always end.
+- No operation panics, and the two loops that find a greatest common divisor always end.
+- Nothing allocates apart from printing. That's checked in this project's native build, and not
+  again in yours, or for JavaScript.
 - If you divide a bar into any number of equal parts and add them to a position one by one, you end
   exactly a bar later, or are told of an overflow (proved.stet).
 
-A position inside a bar can overflow although its barline fits. For one level of equal parts, that's
-proved not to happen if the start and the bar are small enough to go over one denominator with the
-count (`has_room` in subdividing.stet).
+A position inside a bar can overflow although its barline fits, and a later bar has less room.
+Tuplets of 3, 5, 7, 3, 5, 7... play 28 deep in the first bar, 23 deep after a thousand whole notes,
+and 19 deep after a million. For the same room in every bar, measure positions from the bar's start.
+For one level of equal parts, it's proved that nothing overflows if the start and the bar are small
+enough to go over one denominator with the count (`has_room` in subdividing.stet).
 
 The demo's `Rhythm.play` is also proved to end exactly a bar later, however its tuplets are nested,
 unless it fails. That covers the callbacks that this project gives it, so a copy of it is proved
@@ -92,9 +100,12 @@ this again, which takes about half a minute.
 
 ## What's only tested
 - A fraction's text reads back as its two parts, and a Set keeps one of each value.
-- The demo's hits fall where they're written, and its nested tuplets don't overflow.
+- `to_ticks` rounds ties to even if you don't say how to round.
+- The demo's hits fall where they're written, and it only overflows at a length or a position that
+  doesn't fit.
 - Ordinary tuplets take the quick paths, and five million hits are placed within two seconds.
-- A caller that says `must not panic` can prove that (test/caller.sh).
+- A caller that says `must not panic` can prove that, even with a copy of the demo's `Rhythm.play`
+  (test/caller.sh).
 
 The arithmetic is also compared with school arithmetic on integers of any size (tests/model.tests),
 which shares nothing with the claims, and so would show a claim that said the wrong thing. The four
