@@ -1,13 +1,7 @@
 # Notes
 
 ## Open questions about the spec
-- Is the denominator's word signed? It is here, so a denominator is at most 2^63 - 1. One divided by
-  the most negative integer therefore overflows, though an unsigned word could hold its 2^63.
-- Does "reduces by binary greatest common divisor" allow shortcuts through that algorithm? It does
-  here: one multiplication stands for 64 of its steps, and a table of its own answers for the last.
-- Is it enough that a bar's parts either add back to it or report an overflow? It is here, since a
-  position inside a bar may not fit in two words when its barline does. README.md says how deep
-  tuplets can go. More room would take a position that keeps its bar's number in a third word.
+None.
 
 ## Rules that must always hold
 1. An answer is exact. Nothing is rounded or wrapped unless I ask for it to be rounded.
@@ -16,5 +10,18 @@
    integer is involved.
 4. Dividing by zero is always reported as that, and no input crashes my sequencer.
 5. Any two fractions compare in their true order, however close they are.
-6. The parts of a subdivided bar add back to precisely that bar.
+6. The parts of a subdivided bar add back to precisely that bar. A position inside it may report a
+   real overflow, although the barline fits.
 7. Arithmetic allocates nothing, and several million hits are placed within a second or two.
+8. A tick is the exact time rounded once, however many tempo changes came before, so a later
+   position never gets an earlier tick. A tick's position on a grid is rounded once too.
+9. A position's place leads back to precisely that position.
+10. No input crashes a timeline, and it never reports an overflow for an answer that fits.
+11. Asking a timeline allocates nothing. One with 2,000 tempo changes is made within a second, and
+    gives five million ticks in a second or two.
+
+## Other rules
+- If a timeline has several faults, I'm told of the first: the rate's, then the tempo changes' in
+  order, then the meter changes'. A barline's overflow is only reported if there's no other.
+- A place that has a bad beat and a bad part is refused for its beat. Either is reported ahead of an
+  overflow.
