@@ -1,0 +1,31 @@
+// A piece's tempo and meter changes, which say what tick a position falls on, and where it is in
+// its bar. Positions are fractions of a whole note, and position 0 is tick 0 and the start of
+// bar 1.
+
+pub module
+
+import ./fraction
+import ./meters { MeterMap }
+import ./refusals
+import ./tempos
+
+pub type TempoChange = tempos.TempoChange
+pub type MeterChange = meters.MeterChange
+pub type Refusal = refusals.Refusal
+pub type TempoFault = refusals.TempoFault
+pub type MeterFault = refusals.MeterFault
+
+// A change holds until the next, and the last holds for ever. The first tempo and meter also reach
+// back before 0, for a count-in.
+pub type Timeline { meter_map: MeterMap }
+
+// `rate` is in ticks a second. This overflows if the barline where a meter starts isn't a Fraction.
+pub fn Timeline.new(
+  rate: Int,
+  tempo_changes: [TempoChange],
+  meter_changes: [MeterChange],
+) -> Timeline fails Refusal | fraction.Error {
+  tempos.check(rate, tempo_changes)
+  meters.check(meter_changes)
+  Timeline { meter_map: MeterMap(meter_changes) }
+}
