@@ -149,6 +149,12 @@ fn general_new(numerator: Int, denominator: Int) -> Fraction fails Error {
   from_magnitudes(is_negative, magnitude(numerator) / shared, magnitude(denominator) / shared)
 }
 
+// Returns top / bottom in lowest terms, for a top that may only fit in a word once it's reduced.
+internal fn Fraction.from_wide(top: i128, bottom: Denominator) -> Fraction fails Error {
+  shared = gcd(u64(top.floor_mod(bottom)), u64(bottom))
+  narrow(top / shared, i128(bottom) / shared)
+}
+
 pub inline fn Fraction.add(self, other: Fraction) -> Fraction fails Error {
   spec top = @numerator * other.denominator + other.numerator * @denominator
   spec bottom = @denominator * other.denominator

@@ -10,6 +10,8 @@ pub type Refusal =
   | no_meter_changes
   | too_many_meter_changes
   | meter_change(Int, MeterFault)
+  | no_such_beat
+  | part_out_of_range
 
 pub type TempoFault = not_at_zero | out_of_order | too_late | tempo_out_of_range | tempo_too_fine
 
@@ -30,6 +32,8 @@ Refusal is Shown {
       :no_meter_changes => "there are no meter changes"
       :too_many_meter_changes => "there are more than 10,000 meter changes"
       :meter_change(index, fault) => "the meter change at index {index} {meter_text(fault)}"
+      :no_such_beat => "the bar has no such beat"
+      :part_out_of_range => "the part of a beat has to be from 0 to below 1"
     }
   }
 }

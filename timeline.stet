@@ -4,13 +4,14 @@
 
 pub module
 
-import ./fraction
+import ./fraction { Fraction }
 import ./meters { MeterMap }
 import ./refusals
 import ./tempos
 
 pub type TempoChange = tempos.TempoChange
 pub type MeterChange = meters.MeterChange
+pub type Place = meters.Place
 pub type Refusal = refusals.Refusal
 pub type TempoFault = refusals.TempoFault
 pub type MeterFault = refusals.MeterFault
@@ -28,4 +29,19 @@ pub fn Timeline.new(
   tempos.check(rate, tempo_changes)
   meters.check(meter_changes)
   Timeline { meter_map: MeterMap(meter_changes) }
+}
+
+// Returns the bar, beat and part that a position falls on. A barline belongs to the bar that it
+// starts.
+pub fn Timeline.place_of(self, position: Fraction) -> Place fails fraction.Error {
+  claim never allocates
+
+  @meter_map.place_of(position)
+}
+
+// This refuses a beat that the bar doesn't have, and a part that isn't from 0 to below 1.
+pub fn Timeline.position_of(self, place: Place) -> Fraction fails Refusal | fraction.Error {
+  claim never allocates
+
+  @meter_map.position_of(place)
 }

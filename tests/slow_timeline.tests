@@ -1,0 +1,67 @@
+// The plain version of a timeline, which walks through every change with fractions of any size.
+// It's written from the rules, and calls none of the package's arithmetic.
+import big { Integer }
+import fraction { Fraction }
+import timeline { MeterChange, Place }
+import ./model { Outcome }
+
+// The bottom is positive, and nothing is reduced.
+pub data Ratio { top: Integer, bottom: Integer }
+
+pub fn ratio(top: Int, bottom: Int = 1) -> Ratio {
+  Ratio { top: Integer.from_int(top), bottom: Integer.from_int(bottom) }
+}
+
+pub fn exact(a: Fraction) -> Ratio { ratio(a.numerator, a.denominator) }
+
+fn whole(top: Integer) -> Ratio { Ratio { top, bottom: Integer.from_int(1) } }
+
+pub fn Ratio.plus(self, other: Ratio) -> Ratio {
+  Ratio {
+    top: @top.mul(other.bottom).add(other.top.mul(@bottom)),
+    bottom: @bottom.mul(other.bottom),
+  }
+}
+
+pub fn Ratio.minus(self, other: Ratio) -> Ratio { @plus(other.times(-1)) }
+
+pub fn Ratio.times(self, top: Int, bottom: Int = 1) -> Ratio {
+  Ratio { top: @top.mul_int(top), bottom: @bottom.mul_int(bottom) }
+}
+
+fn Ratio.is_below(self, other: Ratio) -> Bool { @minus(other).top.sign() < 0 }
+
+pub fn Ratio.rounded(self, rounding: Round) -> Integer {
+  @top.div_rounded(@bottom, rounding) else panic("the bottom is positive")
+}
+
+pub fn Ratio.reduced(self) -> Outcome { model.reduced(@top, @bottom) }
+
+// Returns the position where a bar starts, and the meter that it's in.
+pub fn bar_start(meters: [MeterChange], bar: Int) -> (Ratio, MeterChange) {
+  var position = ratio(0), meter = meters[0]
+  for next in meters[1..] {
+    if next.bar > bar { break }
+    position = position.plus(ratio(next.bar - meter.bar).times(meter.beats, meter.unit))
+    meter = next
+  }
+
+  (position.plus(ratio(bar).minus(ratio(meter.bar)).times(meter.beats, meter.unit)), meter)
+}
+
+// Returns the bar, the beat and the part, or none if one of them doesn't fit.
+pub fn place_of(meters: [MeterChange], position: Fraction) -> (Int, Int, Outcome)? {
+  meter = meters.last_where(each => not exact(position).is_below(bar_start(meters, each.bar).0))
+    else meters[0]
+  bars = exact(position).minus(bar_start(meters, meter.bar).0).times(meter.unit, meter.beats)
+  bar = try bars.rounded(:floor).add_int(meter.bar).to_int()
+  beats = exact(position).minus(bar_start(meters, bar).0).times(meter.unit)
+  part = beats.minus(whole(beats.rounded(:floor))).reduced()
+  if part is :overflow { return none }
+  (bar, try beats.rounded(:floor).add_int(1).to_int(), part)
+}
+
+pub fn position_of(meters: [MeterChange], place: Place) -> Outcome {
+  (start, meter) = bar_start(meters, place.bar)
+  start.plus(ratio(place.beat - 1).plus(exact(place.part)).times(1, meter.unit)).reduced()
+}
