@@ -1,6 +1,8 @@
 // The half of a timeline that goes between positions and ticks.
+import big { Integer }
 import ./fraction { Fraction }
 import ./refusals { Refusal, TempoFault }
+import ./summaries { Summary }
 
 const max_rate = 1_000_000
 const max_changes = 10_000
@@ -32,4 +34,67 @@ fn fault_at(changes: [TempoChange], index: Int) -> TempoFault? {
   }
 
   if tempo.numerator > max_tempo_numerator { :tempo_too_fine } else { none }
+}
+
+// While one tempo holds, the time in ticks is (offset + position * rise) / run.
+type Slope { rise: Int, run: Int }
+
+// A whole note takes 240 / tempo seconds. Both parts are doubled, so that times `run`, the halfway
+// point between two ticks is a whole number too.
+fn Slope.new(rate: Int, tempo: Fraction) -> Slope {
+  Slope { rise: 2 * 240 * rate * tempo.denominator, run: 2 * tempo.numerator }
+}
+
+type Line { slope: Slope, offset: Summary }
+
+// The offset and the product are added in halves, which keeps all that rounding needs to know.
+inline fn Line.tick_of(self, position: Fraction, rounding: Round) -> i128 {
+  top = 2 * i128(position.numerator) * @slope.rise + @offset.rest_in_halves(position.denominator)
+  halves = 2 * @offset.whole + divide_halves(top, position.denominator)
+  halves.div_round(2 * @slope.run, rounding) else never
+}
+
+// Divides a number that's given in halves, and returns the quotient in halves.
+inline fn divide_halves(halves: i128, divisor: Int) -> i128 {
+  whole = halves.floor_div(2 * i128(divisor))
+  2 * whole + Int(2 * whole * divisor != halves)
+}
+
+// A line's offset in full, as top / bottom. It gains up to 94 bits at each change, as reducing it
+// would cost more than it saves.
+type Offset { top: Integer, bottom: Integer }
+
+// Returns the offset of the next line, which meets this one at `position`.
+fn Offset.next(self, slope: Slope, position: Fraction, next_slope: Slope) -> Offset {
+  // Over bottom * position.denominator, these are the position and the time * slope.run.
+  along = @bottom.mul_int(position.numerator)
+  time = @top.mul_int(position.denominator).add(along.mul_int(slope.rise))
+  Offset {
+    top: time.mul_int(next_slope.run).sub(along.mul_int(next_slope.rise).mul_int(slope.run)),
+    bottom: @bottom.mul_int(position.denominator).mul_int(slope.run),
+  }
+}
+
+// Each change holds along the line that has its index.
+pub type TempoMap { changes: List<TempoChange>, lines: List<Line> }
+
+// The rate and the changes have to have passed `check`.
+pub fn TempoMap.new(rate: Int, changes: [TempoChange]) -> TempoMap {
+  var lines = List<Line>()
+  var offset = Offset { top: Integer.from_int(0), bottom: Integer.from_int(1) }
+  for index, change in changes {
+    slope = Slope(rate, change.tempo)
+    if index > 0 {
+      offset = offset.next(lines[index - 1].slope, change.position, slope)
+    }
+
+    lines.push(Line { slope, offset: Summary(offset.top, offset.bottom) })
+  }
+
+  TempoMap { changes, lines }
+}
+
+pub fn TempoMap.tick_of(self, position: Fraction, rounding: Round) -> i128 {
+  started = @changes.partition_point(change => not position.is_less_than(change.position))
+  @lines[max(started - 1, 0)].tick_of(position, rounding)
 }

@@ -7,7 +7,7 @@ pub module
 import ./fraction { Fraction }
 import ./meters { MeterMap }
 import ./refusals
-import ./tempos
+import ./tempos { TempoMap }
 
 pub type TempoChange = tempos.TempoChange
 pub type MeterChange = meters.MeterChange
@@ -18,7 +18,7 @@ pub type MeterFault = refusals.MeterFault
 
 // A change holds until the next, and the last holds for ever. The first tempo and meter also reach
 // back before 0, for a count-in.
-pub type Timeline { meter_map: MeterMap }
+pub type Timeline { tempo_map: TempoMap, meter_map: MeterMap }
 
 // `rate` is in ticks a second. This overflows if the barline where a meter starts isn't a Fraction.
 pub fn Timeline.new(
@@ -28,7 +28,15 @@ pub fn Timeline.new(
 ) -> Timeline fails Refusal | fraction.Error {
   tempos.check(rate, tempo_changes)
   meters.check(meter_changes)
-  Timeline { meter_map: MeterMap(meter_changes) }
+  Timeline { meter_map: MeterMap(meter_changes), tempo_map: TempoMap(rate, tempo_changes) }
+}
+
+// Returns the position's exact time in ticks, rounded once.
+pub fn Timeline.tick_of(self, position: Fraction, rounding: Round = :half_even) -> Int
+    fails fraction.Error {
+  claim never allocates
+
+  Int.of(@tempo_map.tick_of(position, rounding)) else fail :overflow
 }
 
 // Returns the bar, beat and part that a position falls on. A barline belongs to the bar that it

@@ -2,7 +2,7 @@
 // It's written from the rules, and calls none of the package's arithmetic.
 import big { Integer }
 import fraction { Fraction }
-import timeline { MeterChange, Place }
+import timeline { MeterChange, Place, TempoChange }
 import ./model { Outcome }
 
 // The bottom is positive, and nothing is reduced.
@@ -36,6 +36,24 @@ pub fn Ratio.rounded(self, rounding: Round) -> Integer {
 }
 
 pub fn Ratio.reduced(self) -> Outcome { model.reduced(@top, @bottom) }
+
+// A whole note is four quarter notes, and a minute is sixty seconds.
+fn ticks_taken(rate: Int, change: TempoChange, end: Fraction) -> Ratio {
+  quarters = exact(end).minus(exact(change.position)).times(4)
+  quarters.times(change.tempo.denominator, change.tempo.numerator).times(60).times(rate)
+}
+
+// Returns a position's exact time in ticks.
+pub fn time_of(rate: Int, tempos: [TempoChange], position: Fraction) -> Ratio {
+  var time = ratio(0), change = tempos[0]
+  for next in tempos[1..] {
+    if exact(position).is_below(exact(next.position)) { break }
+    time = time.plus(ticks_taken(rate, change, next.position))
+    change = next
+  }
+
+  time.plus(ticks_taken(rate, change, position))
+}
 
 // Returns the position where a bar starts, and the meter that it's in.
 pub fn bar_start(meters: [MeterChange], bar: Int) -> (Ratio, MeterChange) {
