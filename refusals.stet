@@ -10,6 +10,7 @@ pub type Refusal =
   | no_meter_changes
   | too_many_meter_changes
   | meter_change(Int, MeterFault)
+  | grid_out_of_range
   | no_such_beat
   | part_out_of_range
 
@@ -32,6 +33,7 @@ Refusal is Shown {
       :no_meter_changes => "there are no meter changes"
       :too_many_meter_changes => "there are more than 10,000 meter changes"
       :meter_change(index, fault) => "the meter change at index {index} {meter_text(fault)}"
+      :grid_out_of_range => "the grid has to have from 1 to 1,000,000,000 steps to the whole note"
       :no_such_beat => "the bar has no such beat"
       :part_out_of_range => "the part of a beat has to be from 0 to below 1"
     }

@@ -10,6 +10,8 @@ const last_position = 1_000_000
 const max_tempo = 10_000
 const max_tempo_numerator = 1_000_000_000
 
+pub type Grid = Int where 1 <= it <= 1_000_000_000
+
 // From this position on, there are `tempo` quarter notes a minute, whatever the meter.
 pub data TempoChange { position: Fraction, tempo: Fraction }
 
@@ -54,6 +56,11 @@ inline fn Line.tick_of(self, position: Fraction, rounding: Round) -> i128 {
   halves.div_round(2 * @slope.run, rounding) else never
 }
 
+fn Line.steps_at(self, tick: Int, grid: Grid, rounding: Round) -> i128 {
+  halves = 2 * grid * (i128(tick) * @slope.run - @offset.whole) - @offset.rest_in_halves(grid)
+  halves.div_round(2 * @slope.rise, rounding) else never
+}
+
 // Divides a number that's given in halves, and returns the quotient in halves.
 inline fn divide_halves(halves: i128, divisor: Int) -> i128 {
   whole = halves.floor_div(2 * i128(divisor))
@@ -75,12 +82,13 @@ fn Offset.next(self, slope: Slope, position: Fraction, next_slope: Slope) -> Off
   }
 }
 
-// Each change holds along the line that has its index.
-pub type TempoMap { changes: List<TempoChange>, lines: List<Line> }
+// Each change holds along the line that has its index. Its first tick is the first that isn't
+// before it, so changes that are less than a tick apart may have the same one.
+pub type TempoMap { changes: List<TempoChange>, lines: List<Line>, first_ticks: List<i128> }
 
 // The rate and the changes have to have passed `check`.
 pub fn TempoMap.new(rate: Int, changes: [TempoChange]) -> TempoMap {
-  var lines = List<Line>()
+  var lines = List<Line>(), first_ticks = List<i128>()
   var offset = Offset { top: Integer.from_int(0), bottom: Integer.from_int(1) }
   for index, change in changes {
     slope = Slope(rate, change.tempo)
@@ -88,13 +96,21 @@ pub fn TempoMap.new(rate: Int, changes: [TempoChange]) -> TempoMap {
       offset = offset.next(lines[index - 1].slope, change.position, slope)
     }
 
-    lines.push(Line { slope, offset: Summary(offset.top, offset.bottom) })
+    line = Line { slope, offset: Summary(offset.top, offset.bottom) }
+    lines.push(line)
+    first_ticks.push(line.tick_of(change.position, :ceiling))
   }
 
-  TempoMap { changes, lines }
+  TempoMap { changes, lines, first_ticks }
 }
 
 pub fn TempoMap.tick_of(self, position: Fraction, rounding: Round) -> i128 {
   started = @changes.partition_point(change => not position.is_less_than(change.position))
   @lines[max(started - 1, 0)].tick_of(position, rounding)
+}
+
+// Returns a tick's position, as a number of the grid's steps from 0.
+pub fn TempoMap.steps_at(self, tick: Int, grid: Grid, rounding: Round) -> i128 {
+  started = @first_ticks.partition_point(first => first <= tick)
+  @lines[max(started - 1, 0)].steps_at(tick, grid, rounding)
 }

@@ -7,7 +7,7 @@ pub module
 import ./fraction { Fraction }
 import ./meters { MeterMap }
 import ./refusals
-import ./tempos { TempoMap }
+import ./tempos { Grid, TempoMap }
 
 pub type TempoChange = tempos.TempoChange
 pub type MeterChange = meters.MeterChange
@@ -37,6 +37,15 @@ pub fn Timeline.tick_of(self, position: Fraction, rounding: Round = :half_even) 
   claim never allocates
 
   Int.of(@tempo_map.tick_of(position, rounding)) else fail :overflow
+}
+
+// Returns the tick's exact position, rounded once to a grid with that many steps to the whole note.
+pub fn Timeline.position_at(self, tick: Int, grid: Int, rounding: Round = :half_even) -> Fraction
+    fails Refusal | fraction.Error {
+  claim never allocates
+
+  steps_per_note = Grid.of(grid) else fail Refusal.grid_out_of_range
+  Fraction.from_wide(@tempo_map.steps_at(tick, steps_per_note, rounding), steps_per_note)
 }
 
 // Returns the bar, beat and part that a position falls on. A barline belongs to the bar that it

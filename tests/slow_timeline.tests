@@ -55,6 +55,21 @@ pub fn time_of(rate: Int, tempos: [TempoChange], position: Fraction) -> Ratio {
   time.plus(ticks_taken(rate, change, position))
 }
 
+// Returns a tick's exact position.
+pub fn position_at(rate: Int, tempos: [TempoChange], tick: Int) -> Ratio {
+  var left = ratio(tick), change = tempos[0]
+  for next in tempos[1..] {
+    taken = ticks_taken(rate, change, next.position)
+    if left.is_below(taken) { break }
+    left = left.minus(taken)
+    change = next
+  }
+
+  quarters =
+    left.times(1, rate).times(1, 60).times(change.tempo.numerator, change.tempo.denominator)
+  exact(change.position).plus(quarters.times(1, 4))
+}
+
 // Returns the position where a bar starts, and the meter that it's in.
 pub fn bar_start(meters: [MeterChange], bar: Int) -> (Ratio, MeterChange) {
   var position = ratio(0), meter = meters[0]
