@@ -44,12 +44,59 @@ fn main() {
 The failures are the cases of `fraction.Error`. A Fraction can be a Map's key. There's no `<`, so
 sort with `hits.sort_with((a, b) => a.is_less_than(b))`.
 
+## A timeline
+`rhythm/fraction/timeline` says which tick a position falls on, and where it is in its bar, through
+any changes of tempo and meter. Positions are fractions of a whole note, and position 0 is tick 0 and
+the start of bar 1.
+
+```stet
+import rhythm/fraction { Fraction }
+import rhythm/fraction/timeline { MeterChange, Place, TempoChange, Timeline }
+
+fn main() {
+  tempos = [
+    TempoChange { position: fraction.zero, tempo: Fraction.whole(120) },
+    TempoChange { position: fraction.one, tempo: Fraction(185, 2) },
+  ]
+  meters = [MeterChange { bar: 1, beats: 4, unit: 4 }, MeterChange { bar: 3, beats: 7, unit: 8 }]
+  piece = Timeline(48_000, tempos, meters)
+
+  hit = piece.position_of(Place { bar: 4, beat: 4, part: Fraction(2, 3) })
+  Console.print("{hit} is at sample {piece.tick_of(hit)}")  // 10/3 is at sample 386595
+
+  // A note that's played a little late goes to the nearest 24th.
+  played = piece.position_at(387_000, 24)
+  Console.print("{played} is in bar {piece.place_of(played).bar}")  // 10/3 is in bar 4
+}
+```
+
+| Call | What it gives | How it can fail |
+|-|-|-|
+| `Timeline(rate, tempos, meters)` | A timeline | A `Refusal`, or `:overflow` if the barline where a meter starts isn't a Fraction |
+| `t.tick_of(position, rounding)` | Its exact time, rounded once as `to_ticks` does | `:overflow` |
+| `t.position_at(tick, grid, rounding)` | Its exact position, rounded once to `grid` steps to the whole note | `:grid_out_of_range`, `:overflow` |
+| `t.place_of(position)` | Its `bar`, its `beat` counted from 1, and the `part` of that beat that has gone | `:overflow` |
+| `t.position_of(place)` | Its exact position | `:no_such_beat`, `:part_out_of_range`, `:overflow` |
+
+A question only overflows if its own answer doesn't fit, and allocates nothing. `:overflow` is
+`fraction.Error`'s, and the other failures are cases of `timeline.Refusal`. One such as
+`:tempo_change(2, :out_of_order)` has the entry's index in your list, counted from 0.
+- The rate is from 1 to 1,000,000 ticks a second, and a grid has 1 to 1,000,000,000 steps.
+- A tempo is in quarter notes a minute, whatever the meter. It's from 1 to 10,000, with a numerator
+  of at most 1,000,000,000.
+- A meter has 1 to 1,000 `beats` in a bar, and its `unit` is the 1 to 1,000 beats in a whole note.
+- Each list has 1 to 10,000 changes, each later than the one before. The first is at position 0 or
+  bar 1, and none is past position or bar 1,000,000.
+- A change holds until the next, and the last for ever. The first also reaches back before 0, for a
+  count-in through bars 0, -1 and so on. A barline belongs to the bar that it starts.
+
 ## The demo
     stet build demo/main.stet -o tmp/demo && tmp/demo
 
 It draws a bar of four rhythms, and shows where each ends with exact lengths and with rounded ones.
-demo/rhythm.stet is the core of a sequencer, and is short enough to start from. In your copy, import
-`rhythm/fraction` and `rhythm/fraction/subdividing`.
+Then it lists the samples of an accelerando that goes from 4/4 into 7/8. demo/rhythm.stet is the core
+of a sequencer, and is short enough to start from. In your copy, import `rhythm/fraction` and
+`rhythm/fraction/subdividing`.
 
 Its `Rhythm.play` fails with `:overflow` if a length or a position doesn't fit, with
 `:division_by_zero` for a tuplet of no parts, and with `TooDeep` for tuplets that are nested 128
@@ -65,6 +112,10 @@ a single voice, and numbers that fill their words, where an operation takes abou
 Fractions are reduced by the binary algorithm, whose last steps are looked up in 66 KB of constant
 tables. An operation needs no loop, and takes about 10 ns, if a denominator is below 512 once its
 twos are taken out, and the other numbers are modest too. Most tuplets are like that.
+
+test/changes.stet times timelines. One with 2,000 tempo changes is made in under 0.1 s, and gives
+five million ticks in about 0.6 s, or twice that in a random order. The time to make one grows as the
+square of the number of tempo changes, to about 1.5 s for 10,000 whose numbers are all long.
 
 ## What's proved
 These hold for every input, on the quick paths and the general ones, and for every entry of the

@@ -1,5 +1,7 @@
 // Plays a bar of each of a few rhythms, and shows how far the same bar drifts on a tick grid.
+// Then it plays an accelerando through a change of meter.
 import fraction { Fraction }
+import timeline { MeterChange, Place, TempoChange, Timeline }
 import ./rhythm { Rhythm, nested }
 
 const ticks_per_bar = 3840  // A bar of 4/4, at the usual 960 ticks to a quarter note.
@@ -11,6 +13,7 @@ fn main() {
   show("A fill that tightens", :tuplet([:hit, :tuplet([:hit, :rest, :hit]), roll()]))
   show("Sevenths inside fifths inside triplets", nested([3, 5, 7]))
   show_deepest_nesting()
+  show_accelerando()
 }
 
 fn roll() -> Rhythm { :tuplet([:hit, :rest, :hit, nested([3]), nested([7])]) }
@@ -45,4 +48,27 @@ fn show_deepest_nesting() {
 
   Console.print("Nesting 3, 5, 7, 3, 5, 7... {depth} deep leaves a note of {length} of a bar.")
   Console.print("One level more is reported as an overflow.")
+}
+
+// Three bars of 4/4 and then 7/8, from 100 quarter notes a minute and one faster on each of them.
+fn show_accelerando() {
+  tempos = List.filled_by(20, i => TempoChange {
+    position: Fraction(i, 4),
+    tempo: Fraction.whole(100 + i),
+  })
+
+  meters = [MeterChange { bar: 1, beats: 4, unit: 4 }, MeterChange { bar: 4, beats: 7, unit: 8 }]
+  piece = Timeline(48_000, tempos, meters)
+
+  Console.print("\nThe sample of each beat in an accelerando from 100, at 48,000 a second:")
+  for bar in 1..=5 {
+    meter = meters.last_where(change => change.bar <= bar) else meters[0]
+    var line = "  bar {bar} in {meter.beats}/{meter.unit}:"
+    for beat in 1..=meter.beats {
+      position = piece.position_of(Place { bar, beat, part: fraction.zero })
+      line.add(" {piece.tick_of(position)}".pad_start(8))
+    }
+
+    Console.print(line)
+  }
 }
