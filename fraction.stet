@@ -151,7 +151,12 @@ fn general_new(numerator: Int, denominator: Int) -> Fraction fails Error {
 
 // Returns top / bottom in lowest terms, for a top that may only fit in a word once it's reduced.
 internal fn Fraction.from_wide(top: i128, bottom: Denominator) -> Fraction fails Error {
-  shared = gcd(u64(top.floor_mod(bottom)), u64(bottom))
+  claim if succeeds { result.is_exactly(top, bottom) }
+  claim if fails { fails :overflow and not fits(top, bottom) }
+
+  rest = top.floor_mod(bottom)
+  shared = gcd(u64(rest), u64(bottom))
+  proof remainder_cancels(top, bottom, top.floor_div(bottom), rest)
   narrow(top / shared, i128(bottom) / shared)
 }
 

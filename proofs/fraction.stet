@@ -3,7 +3,7 @@
 part of fraction
 
 // n / d is top / bottom in lowest terms, whether or not n and d fit in words.
-spec fn is_reduced(top: Int, bottom: Int, n: Int, d: Int) -> Bool {
+internal spec fn is_reduced(top: Int, bottom: Int, n: Int, d: Int) -> Bool {
   d > 0 and true_gcd(n, d) == 1 and n * bottom == top * d
 }
 
@@ -23,7 +23,7 @@ proof fn canceling(top: Int, bottom: Int, factor: Int, n: Int, d: Int) {
 }
 
 // Any other way to write a reduced fraction has both of its parts multiplied by a whole number.
-proof fn is_multiple_of_reduced(top: Int, bottom: Int, n: Int, d: Int) {
+internal proof fn is_multiple_of_reduced(top: Int, bottom: Int, n: Int, d: Int) {
   spec factor = true_gcd(top, bottom)
 
   require bottom > 0, is_reduced(top, bottom, n, d)
@@ -67,6 +67,23 @@ proof fn magnitudes_cancel(top: Int, bottom: Int) {
   divisors.gcd_divides(max(top, -top), max(bottom, -bottom))
   canceling(top, bottom, if bottom < 0 { -shared } else { shared }, n, d)
   fits_only_if_reduced_does(top, bottom, n, d)
+}
+
+// Top shares the same factors with bottom as its remainder does.
+proof fn remainder_cancels(top: Int, bottom: Int, whole: Int, rest: Int) {
+  spec shared = true_gcd(rest, bottom)
+
+  require bottom > 0, top == whole * bottom + rest
+
+  claim is_reduced(top, bottom, top / shared, bottom / shared)
+  claim if fits(top, bottom) { is_in_words(top / shared, bottom / shared) }
+
+  divisors.gcd_ignores_multiples(bottom, rest, whole)
+  divisors.gcd_ignores_order(rest, bottom)
+  divisors.gcd_ignores_order(top, bottom)
+  divisors.gcd_divides(top, bottom)
+  canceling(top, bottom, shared, top / shared, bottom / shared)
+  fits_only_if_reduced_does(top, bottom, top / shared, bottom / shared)
 }
 
 // The last four are what's left of a's parts, and of top and bottom, after canceling crosswise.
