@@ -1,4 +1,7 @@
 // The half of a timeline that goes between positions and bars.
+part proofs/meters
+
+import ./divisors
 import ./fraction { Fraction }
 import ./refusals { MeterFault, Refusal }
 
@@ -12,7 +15,61 @@ pub data MeterChange { bar: Int, beats: Int, unit: Int }
 // Beats count from 1, and `part` is how much of this one has gone, from 0 to below 1.
 pub data Place { bar: Int, beat: Int, part: Fraction }
 
+pub spec fn are_good(changes: [MeterChange]) -> Bool {
+  1 <= changes.size <= 10_000
+    and changes[0].bar == 1
+    and every change in changes {
+      change.bar <= 1_000_000 and 1 <= change.beats <= 1000 and 1 <= change.unit <= 1000
+    }
+    and every i in 1..changes.size { changes[i - 1].bar < changes[i].bar }
+}
+
+// The position is whole + part beats after the barline, with `unit` beats in a whole note.
+spec fn is_beats_after(
+  position: Fraction,
+  barline: Fraction,
+  whole: Int,
+  part: Fraction,
+  unit: Int,
+) -> Bool {
+  opaque
+
+  gap = position.numerator * barline.denominator - barline.numerator * position.denominator
+  is_mixed(whole, part, gap * unit, position.denominator * barline.denominator)
+}
+
+// whole + part == top / bottom
+spec fn is_mixed(whole: Int, part: Fraction, top: Int, bottom: Int) -> Bool {
+  (whole * part.denominator + part.numerator) * bottom == top * part.denominator
+}
+
+spec fn is_part(part: Fraction) -> Bool { 0 <= part.numerator < part.denominator }
+
+// The first `count` of these are where the meters start.
+pub spec fn are_barlines(barlines: [Fraction], changes: [MeterChange], count: Int) -> Bool {
+  1 <= count <= min(barlines.size, changes.size)
+    and barlines[0].numerator == 0
+    and every i in 1..count {
+      is_beats_after(
+        barlines[i],
+        barlines[i - 1],
+        beats_before(changes[i - 1], changes[i].bar),
+        fraction.zero,
+        changes[i - 1].unit,
+      )
+    }
+}
+
+spec fn beats_before(meter: MeterChange, bar: Int) -> Int { (bar - meter.bar) * meter.beats }
+
+// The index of the meter that a bar is in.
+spec fn meter_of(changes: [MeterChange], bar: Int) -> Int {
+  changes.find_last_where(change => change.bar <= bar) else 0
+}
+
 pub fn check(changes: [MeterChange]) fails Refusal {
+  claim succeeds == are_good(changes)
+
   if changes.is_empty() { fail :no_meter_changes }
   if changes.size > max_changes { fail :too_many_meter_changes }
   for index in 0..changes.size {
@@ -32,53 +89,168 @@ fn fault_at(changes: [MeterChange], index: Int) -> MeterFault? {
 }
 
 // Each change starts at the barline that has its index.
-pub type MeterMap { changes: List<MeterChange>, barlines: List<Fraction> }
+pub type MeterMap { pub readonly changes: List<MeterChange>, barlines: List<Fraction> }
+  claim are_good(@changes) and @barlines.size == @changes.size
+  claim are_barlines(@barlines, @changes, @changes.size)
 
-// The changes have to have passed `check`.
+pub spec fn MeterMap.has_beat(self, place: Place) -> Bool {
+  1 <= place.beat <= @changes[meter_of(@changes, place.bar)].beats
+}
+
+pub spec fn MeterMap.has(self, place: Place) -> Bool { @has_beat(place) and is_part(place.part) }
+
+// There's such a place, and it's exactly at that position.
+pub spec fn MeterMap.is_at(self, place: Place, position: Fraction) -> Bool {
+  index = meter_of(@changes, place.bar)
+  meter = @changes[index]
+  whole = beats_before(meter, place.bar) + place.beat - 1
+  @has(place) and is_beats_after(position, @barlines[index], whole, place.part, meter.unit)
+}
+
+// So a claim that uses `is_at` leaves no choice of position.
+pub proof fn place_has_one_position(map: MeterMap, place: Place, a: Fraction, b: Fraction) {
+  require map.is_at(place, a), map.is_at(place, b)
+  claim a == b
+
+  spec index = meter_of(map.changes, place.bar)
+  spec meter = map.changes[index]
+  spec whole = beats_before(meter, place.bar) + place.beat - 1
+  position_is_unique(a, b, map.barlines[index], whole, place.part, meter.unit)
+}
+
 pub fn MeterMap.new(changes: [MeterChange]) -> MeterMap fails fraction.Error {
+  proved require are_good(changes)
+  claim if succeeds { result.changes == changes }
+  claim if fails {
+    fails :overflow
+      and every others: List<Fraction> { not are_barlines(others, changes, changes.size) }
+  }
+
+  proof bars_are_in_order(changes)
   var barlines: List<Fraction> = [fraction.zero]
   for index in 1..changes.size {
+    invariant barlines.size == index and are_barlines(barlines, changes, index)
+
     meter = changes[index - 1]
-    length = Fraction((changes[index].bar - meter.bar) * meter.beats, meter.unit)
-    barlines.push(barlines[index - 1].add(length))
+    proof barlines_are_unique(barlines, changes, index)
+    barlines.push(
+      barline_after(barlines[index - 1], (changes[index].bar - meter.bar) * meter.beats, meter.unit)
+    )
   }
 
   MeterMap { changes, barlines }
 }
 
-// Whole beats are kept apart from what's left over, both here and in `position_of`. The distance
-// from the meter's barline may not fit in a Fraction when the answer does.
+fn barline_after(start: Fraction, beats: Int, unit: Int) -> Fraction fails fraction.Error {
+  proved require unit > 0
+  claim if succeeds { is_beats_after(result, start, beats, fraction.zero, unit) }
+  claim if fails {
+    fails :overflow
+      and every end: Fraction { not is_beats_after(end, start, beats, fraction.zero, unit) }
+  }
+
+  length = Fraction(beats, unit)
+  proof adding_beats(start, length, beats, unit)
+  start.add(length)
+}
+
 pub fn MeterMap.place_of(self, position: Fraction) -> Place fails fraction.Error {
+  claim if succeeds { @is_at(result, position) }
+  claim if fails {
+    fails :overflow and every place: Place { not @is_at(place, position) }
+  }
+
   index = max(@barlines.partition_point(barline => not position.is_less_than(barline)) - 1, 0)
   meter = @changes[index]
-  (end, end_part) = in_beats(position, meter.unit)
-  (start, start_part) = in_beats(@barlines[index], meter.unit)
-
-  // This difference has the same denominator as the answer's part.
-  (borrowed, part) = in_beats(end_part.sub(start_part), 1)
-  gone = end - start + borrowed
+  proof bars_are_in_order(@changes)
+  proof places_are_in_meter(self, position, index)
+  (gone, part) = beats_since(@barlines[index], position, meter.unit)
+  proof beats_make_place(self, position, index, gone, part)
   Place {
-    bar: Int.of(meter.bar + gone.floor_div(meter.beats)) else fail fraction.Error.overflow,
+    bar: Int.of(meter.bar + gone.floor_div(meter.beats)) else fail :overflow,
     beat: Int(gone.floor_mod(meter.beats)) + 1,
     part,
   }
 }
 
+// Whole beats are kept apart from what's left over, both here and in `after_beats`. The distance
+// from the meter's barline may not fit in a Fraction when the answer does.
+fn beats_since(barline: Fraction, position: Fraction, unit: Int) -> (i128, Fraction)
+    fails fraction.Error {
+  proved require 1 <= unit <= 1000
+  claim if succeeds { -(1 << 80) < result.0 < 1 << 80 }
+  claim if succeeds {
+    is_part(result.1) and is_beats_after(position, barline, result.0, result.1, unit)
+  }
+
+  claim if fails {
+    fails :overflow and every whole: i128 {
+      every part: Fraction {
+        not (is_part(part) and is_beats_after(position, barline, whole, part, unit))
+      }
+    }
+  }
+
+  (end, end_part) = in_beats(position, unit)
+  (start, start_part) = in_beats(barline, unit)
+
+  // This difference has the same denominator as the answer's part.
+  proof gap_fits(position, barline, unit, end, end_part, start, start_part)
+  gap = end_part.sub(start_part)
+  (borrowed, part) = in_beats(gap, 1)
+  proof gap_is_exact(position, barline, unit, end, end_part, start, start_part, gap, borrowed, part)
+  (end - start + borrowed, part)
+}
+
 pub fn MeterMap.position_of(self, place: Place) -> Fraction fails Refusal | fraction.Error {
+  claim (fails Refusal) == not @has(place)
+  claim if succeeds { @is_at(place, result) }
+  claim if fails and @has(place) {
+    fails :overflow and every position: Fraction { not @is_at(place, position) }
+  }
+
   index = max(@changes.partition_point(change => change.bar <= place.bar) - 1, 0)
+  proof bars_are_in_order(@changes)
+  prove index == meter_of(@changes, place.bar)
   meter = @changes[index]
   if not (1 <= place.beat <= meter.beats) { fail Refusal.no_such_beat }
   if place.part.floor() != 0 { fail Refusal.part_out_of_range }
-  (start, start_part) = in_beats(@barlines[index], meter.unit)
+  gone = (i128(place.bar) - meter.bar) * meter.beats + place.beat - 1
+  after_beats(@barlines[index], gone, place.part, meter.unit)
+}
+
+fn after_beats(barline: Fraction, whole: i128, part: Fraction, unit: Int) -> Fraction
+    fails fraction.Error {
+  proved require -(1 << 80) < whole < 1 << 80, is_part(part), 1 <= unit <= 1000
+  claim if succeeds { is_beats_after(result, barline, whole, part, unit) }
+  claim if fails {
+    fails :overflow
+      and every position: Fraction { not is_beats_after(position, barline, whole, part, unit) }
+  }
+
+  (start, start_part) = in_beats(barline, unit)
 
   // Counting back from the beat's end keeps this between -1 and 1, so only its denominator can
   // overflow, and the answer's is a multiple of that.
-  rest = start_part.sub(fraction.one).add(place.part)
-  from_beats(start + (i128(place.bar) - meter.bar) * meter.beats + place.beat, rest, meter.unit)
+  proof fraction.fits_as(
+    start_part.numerator - start_part.denominator,
+    start_part.denominator,
+    start_part.numerator - start_part.denominator,
+    start_part.denominator,
+  )
+  back = start_part.sub(fraction.one)
+  proof rest_fits(barline, whole, part, unit, start, start_part, back)
+  rest = back.add(part)
+  proof rest_is_exact(barline, whole, part, unit, start, start_part, back, rest)
+  from_beats(start + whole + 1, rest, unit)
 }
 
-// Returns position * unit, as a whole number and a part from 0 to below 1. It never fails.
+// Returns position * unit, as a whole number and a part from 0 to below 1.
 fn in_beats(position: Fraction, unit: Int) -> (i128, Fraction) fails fraction.Error {
+  proved require 1 <= unit <= 1000
+  claim succeeds and -(1 << 74) < result.0 < 1 << 74 and is_part(result.1)
+  claim succeeds and is_mixed(result.0, result.1, position.numerator * unit, position.denominator)
+
   top = i128(position.numerator) * unit
   part = Fraction(Int(top.floor_mod(position.denominator)), position.denominator)
   (top.floor_div(position.denominator), part)
@@ -87,6 +259,20 @@ fn in_beats(position: Fraction, unit: Int) -> (i128, Fraction) fails fraction.Er
 // Returns (whole + rest) / unit. Nothing in `top` cancels with rest's denominator, so if a step
 // overflows, the answer does too.
 fn from_beats(whole: i128, rest: Fraction, unit: Int) -> Fraction fails fraction.Error {
+  proved require 1 <= unit <= 1000
+  claim if succeeds {
+    is_mixed(whole, rest, result.numerator * unit, result.denominator)
+  }
+
+  claim if fails {
+    fails :overflow and every position: Fraction {
+      not is_mixed(whole, rest, position.numerator * unit, position.denominator)
+    }
+  }
+
+  proof top_fits(whole, rest, unit)
   top = whole.checked_mul(rest.denominator)?.checked_add(rest.numerator) else fail :overflow
-  Fraction.from_wide(top, unit).div(Fraction.whole(rest.denominator))
+  share = Fraction.from_wide(top, unit)
+  proof dividing_beats(whole, rest, unit, share)
+  share.div(Fraction.whole(rest.denominator))
 }

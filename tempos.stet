@@ -15,7 +15,24 @@ pub type Grid = Int where 1 <= it <= 1_000_000_000
 // From this position on, there are `tempo` quarter notes a minute, whatever the meter.
 pub data TempoChange { position: Fraction, tempo: Fraction }
 
+pub spec fn are_good(rate: Int, changes: [TempoChange]) -> Bool {
+  1 <= rate <= 1_000_000
+    and 1 <= changes.size <= 10_000
+    and changes[0].position.numerator == 0
+    and every change in changes { is_good(change) }
+    and every i in 1..changes.size { changes[i - 1].position.is_less_than(changes[i].position) }
+}
+
+spec fn is_good(change: TempoChange) -> Bool {
+  TempoChange { position, tempo } = change
+  position.numerator <= 1_000_000 * position.denominator
+    and tempo.numerator <= 1_000_000_000
+    and tempo.denominator <= tempo.numerator <= 10_000 * tempo.denominator
+}
+
 pub fn check(rate: Int, changes: [TempoChange]) fails Refusal {
+  claim succeeds == are_good(rate, changes)
+
   if not (1 <= rate <= max_rate) { fail :rate_out_of_range }
   if changes.is_empty() { fail :no_tempo_changes }
   if changes.size > max_changes { fail :too_many_tempo_changes }

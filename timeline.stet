@@ -20,12 +20,30 @@ pub type MeterFault = refusals.MeterFault
 // back before 0, for a count-in.
 pub type Timeline { tempo_map: TempoMap, meter_map: MeterMap }
 
+// The place's bar has its beat, and its part is from 0 to below 1.
+pub spec fn Timeline.has(self, place: Place) -> Bool { @meter_map.has(place) }
+
+// There's such a place, and it's exactly at that position.
+pub spec fn Timeline.is_at(self, place: Place, position: Fraction) -> Bool {
+  @meter_map.is_at(place, position)
+}
+
 // `rate` is in ticks a second. This overflows if the barline where a meter starts isn't a Fraction.
 pub fn Timeline.new(
   rate: Int,
   tempo_changes: [TempoChange],
   meter_changes: [MeterChange],
 ) -> Timeline fails Refusal | fraction.Error {
+  spec is_good = tempos.are_good(rate, tempo_changes) and meters.are_good(meter_changes)
+
+  claim (fails Refusal) == not is_good
+  claim if succeeds { result.meter_map.changes == meter_changes }
+  claim if fails and is_good {
+    fails :overflow and every barlines: List<Fraction> {
+      not meters.are_barlines(barlines, meter_changes, meter_changes.size)
+    }
+  }
+
   tempos.check(rate, tempo_changes)
   meters.check(meter_changes)
   Timeline { meter_map: MeterMap(meter_changes), tempo_map: TempoMap(rate, tempo_changes) }
@@ -52,6 +70,10 @@ pub fn Timeline.position_at(self, tick: Int, grid: Int, rounding: Round = :half_
 // starts.
 pub fn Timeline.place_of(self, position: Fraction) -> Place fails fraction.Error {
   claim never allocates
+  claim if succeeds { @is_at(result, position) }
+  claim if fails {
+    fails :overflow and every place: Place { not @is_at(place, position) }
+  }
 
   @meter_map.place_of(position)
 }
@@ -59,6 +81,24 @@ pub fn Timeline.place_of(self, position: Fraction) -> Place fails fraction.Error
 // This refuses a beat that the bar doesn't have, and a part that isn't from 0 to below 1.
 pub fn Timeline.position_of(self, place: Place) -> Fraction fails Refusal | fraction.Error {
   claim never allocates
+  claim (fails Refusal) == not @has(place)
+  claim if succeeds { @is_at(place, result) }
+  claim if fails and @has(place) {
+    fails :overflow and every position: Fraction { not @is_at(place, position) }
+  }
 
   @meter_map.position_of(place)
+}
+
+// A position's place leads back to precisely that position.
+pub proof fn place_leads_back(piece: Timeline, position: Fraction) {
+  claim if piece.place_of(position) returns place { piece.position_of(place) == position }
+
+  prove every place: Place {
+    every back: Fraction {
+      if piece.is_at(place, position) and piece.is_at(place, back) { back == position }
+    }
+  } by {
+    meters.place_has_one_position(piece.meter_map, place, back, position)
+  }
 }
