@@ -1,8 +1,12 @@
 // The half of a timeline that goes between positions and ticks.
+part proofs/tempos
+
 import big { Integer }
 import ./fraction { Fraction }
+import ./ratios { Ratio, exact }
 import ./refusals { Refusal, TempoFault }
 import ./summaries { Summary }
+import ./words
 
 const max_rate = 1_000_000
 const max_changes = 10_000
@@ -28,6 +32,36 @@ spec fn is_good(change: TempoChange) -> Bool {
   position.numerator <= 1_000_000 * position.denominator
     and tempo.numerator <= 1_000_000_000
     and tempo.denominator <= tempo.numerator <= 10_000 * tempo.denominator
+}
+
+// The exact time in ticks, by the tempo that holds at the position and all those before it.
+pub spec fn time_of(rate: Int, changes: [TempoChange], position: Fraction) -> Ratio {
+  index = change_at(changes, position)
+  time_after(start_time(rate, changes, index), rate, changes[index], position)
+}
+
+spec fn change_at(changes: [TempoChange], position: Fraction) -> Int {
+  changes.find_last_where(change => exact(change.position).is_at_most(exact(position))) else 0
+}
+
+spec fn start_time(rate: Int, changes: [TempoChange], index: Int) -> Ratio {
+  opaque
+
+  if not (0 < index < changes.size) { return ratios.whole(0) }
+  time_after(
+    start_time(rate, changes, index - 1),
+    rate,
+    changes[index - 1],
+    changes[index].position,
+  )
+}
+
+// A whole note takes 240 / tempo seconds.
+spec fn time_after(start: Ratio, rate: Int, change: TempoChange, position: Fraction) -> Ratio {
+  opaque
+
+  notes = exact(position).minus(exact(change.position))
+  start.plus(notes.times(240 * rate * change.tempo.denominator, change.tempo.numerator))
 }
 
 pub fn check(rate: Int, changes: [TempoChange]) fails Refusal {
@@ -56,30 +90,54 @@ fn fault_at(changes: [TempoChange], index: Int) -> TempoFault? {
 }
 
 // While one tempo holds, the time in ticks is (offset + position * rise) / run.
-type Slope { rise: Int, run: Int }
+type Slope { rise: Int, run: Int } where 0 < rise < 1 << 59 and 0 < run < 1 << 31
+
+spec fn Slope.time(self, offset: Ratio, position: Fraction) -> Ratio {
+  opaque
+
+  offset.plus(exact(position).times(@rise, 1)).times(1, @run)
+}
 
 // A whole note takes 240 / tempo seconds. Both parts are doubled, so that times `run`, the halfway
 // point between two ticks is a whole number too.
 fn Slope.new(rate: Int, tempo: Fraction) -> Slope {
+  proved require 1 <= rate <= max_rate, tempo.denominator <= tempo.numerator <= max_tempo_numerator
+  claim result.is_for(rate, tempo)
+
   Slope { rise: 2 * 240 * rate * tempo.denominator, run: 2 * tempo.numerator }
 }
 
 type Line { slope: Slope, offset: Summary }
+  claim @slope.run % 2 == 0 and @slope.rise % 2 == 0 and -(1 << 94) <= @offset.whole <= 1 << 94
 
 // The offset and the product are added in halves, which keeps all that rounding needs to know.
 inline fn Line.tick_of(self, position: Fraction, rounding: Round) -> i128 {
+  claim @slope.time(@offset.number, position).gives(result, rounding)
+
   top = 2 * i128(position.numerator) * @slope.rise + @offset.rest_in_halves(position.denominator)
   halves = 2 * @offset.whole + divide_halves(top, position.denominator)
-  halves.div_round(2 * @slope.run, rounding) else never
+  proof time_in_halves(self, position, top, halves, rounding)
+  round(halves, @slope.run, rounding)
 }
 
 fn Line.steps_at(self, tick: Int, grid: Grid, rounding: Round) -> i128 {
   halves = 2 * grid * (i128(tick) * @slope.run - @offset.whole) - @offset.rest_in_halves(grid)
-  halves.div_round(2 * @slope.rise, rounding) else never
+  round(halves, @slope.rise, rounding)
+}
+
+// Divides a number that's given in halves, and rounds the quotient to a whole number.
+inline fn round(halves: i128, divisor: Int, rounding: Round) -> i128 {
+  require divisor > 0
+  claim words.rounds_to(result, halves, 2 * divisor, rounding)
+
+  halves.div_round(2 * i128(divisor), rounding) else never
 }
 
 // Divides a number that's given in halves, and returns the quotient in halves.
 inline fn divide_halves(halves: i128, divisor: Int) -> i128 {
+  require divisor > 0, -(1 << 126) < halves < 1 << 126
+  claim ratios.is_halved_quotient(result, halves, divisor)
+
   whole = halves.floor_div(2 * i128(divisor))
   2 * whole + Int(2 * whole * divisor != halves)
 }
@@ -88,42 +146,91 @@ inline fn divide_halves(halves: i128, divisor: Int) -> i128 {
 // would cost more than it saves.
 type Offset { top: Integer, bottom: Integer }
 
+spec fn Offset.value(self) -> Ratio { Ratio { top: @top.value(), bottom: @bottom.value() } }
+
+fn Line.new(slope: Slope, offset: Offset) -> Line {
+  proved require slope.run % 2 == 0 and slope.rise % 2 == 0 and is_bounded(offset.value())
+  claim result.slope == slope and result.offset.number == offset.value()
+
+  Line { slope, offset: Summary(offset.top, offset.bottom) }
+}
+
 // Returns the offset of the next line, which meets this one at `position`.
 fn Offset.next(self, slope: Slope, position: Fraction, next_slope: Slope) -> Offset {
+  proved require @value().bottom > 0
+  claim next_slope.time(result.value(), position).equals(slope.time(@value(), position))
+
   // Over bottom * position.denominator, these are the position and the time * slope.run.
   along = @bottom.mul_int(position.numerator)
   time = @top.mul_int(position.denominator).add(along.mul_int(slope.rise))
-  Offset {
+  next = Offset {
     top: time.mul_int(next_slope.run).sub(along.mul_int(next_slope.rise).mul_int(slope.run)),
     bottom: @bottom.mul_int(position.denominator).mul_int(slope.run),
   }
+
+  proof line_meets(
+    next_slope,
+    next.value(),
+    position,
+    slope.time(@value(), position),
+    @value().bottom * slope.run,
+  )
+  next
 }
 
 // Each change holds along the line that has its index. Its first tick is the first that isn't
 // before it, so changes that are less than a tick apart may have the same one.
-pub type TempoMap { changes: List<TempoChange>, lines: List<Line>, first_ticks: List<i128> }
+pub type TempoMap {
+  pub readonly rate: ProofOnly<Int>,
+  pub readonly changes: List<TempoChange>,
+  lines: List<Line>,
+  first_ticks: List<i128>,
+}
+  claim are_good(@rate, @changes)
+    and are_lines(@lines, @first_ticks, @rate, @changes, @changes.size)
 
-// The rate and the changes have to have passed `check`.
 pub fn TempoMap.new(rate: Int, changes: [TempoChange]) -> TempoMap {
+  proved require are_good(rate, changes)
+  claim result.rate == rate and result.changes == changes
+
   var lines = List<Line>(), first_ticks = List<i128>()
   var offset = Offset { top: Integer.from_int(0), bottom: Integer.from_int(1) }
   for index, change in changes {
+    // The lines so far are right, and `offset` is the last one's.
+    invariant are_lines(lines, first_ticks, rate, changes, index)
+    invariant offset.value()
+      == if index == 0 { ratios.whole(0) } else { lines[index - 1].offset.number }
+
     slope = Slope(rate, change.tempo)
     if index > 0 {
       offset = offset.next(lines[index - 1].slope, change.position, slope)
     }
 
-    line = Line { slope, offset: Summary(offset.top, offset.bottom) }
+    proof line_starts_on_time(lines, first_ticks, rate, changes, index, slope, offset.value())
+    proof offset_is_bounded(rate, changes, index, slope, offset.value())
+    line = Line(slope, offset)
+    first_tick = line.tick_of(change.position, :ceiling)
+    proof ratios.equals_give_the_same(
+      slope.time(offset.value(), change.position),
+      start_time(rate, changes, index),
+      first_tick,
+      :ceiling,
+    )
     lines.push(line)
-    first_ticks.push(line.tick_of(change.position, :ceiling))
+    first_ticks.push(first_tick)
   }
 
-  TempoMap { changes, lines, first_ticks }
+  TempoMap { rate: proof_only(rate), changes, lines, first_ticks }
 }
 
 pub fn TempoMap.tick_of(self, position: Fraction, rounding: Round) -> i128 {
+  claim time_of(@rate, @changes, position).gives(result, rounding)
+
   started = @changes.partition_point(change => not position.is_less_than(change.position))
-  @lines[max(started - 1, 0)].tick_of(position, rounding)
+  index = max(started - 1, 0)
+  proof only_one_holds(@rate, @changes, position, index)
+  proof line_gives_time(self, index, position, rounding)
+  @lines[index].tick_of(position, rounding)
 }
 
 // Returns a tick's position, as a number of the grid's steps from 0.

@@ -6,6 +6,7 @@ pub module
 
 import ./fraction { Fraction }
 import ./meters { MeterMap }
+import ./ratios
 import ./refusals
 import ./tempos { Grid, TempoMap }
 
@@ -38,6 +39,10 @@ pub fn Timeline.new(
 
   claim (fails Refusal) == not is_good
   claim if succeeds { result.meter_map.changes == meter_changes }
+  claim if succeeds {
+    result.tempo_map.rate == rate and result.tempo_map.changes == tempo_changes
+  }
+
   claim if fails and is_good {
     fails :overflow and every barlines: List<Fraction> {
       not meters.are_barlines(barlines, meter_changes, meter_changes.size)
@@ -52,9 +57,17 @@ pub fn Timeline.new(
 // Returns the position's exact time in ticks, rounded once.
 pub fn Timeline.tick_of(self, position: Fraction, rounding: Round = :half_even) -> Int
     fails fraction.Error {
-  claim never allocates
+  spec time = tempos.time_of(@tempo_map.rate, @tempo_map.changes, position)
 
-  Int.of(@tempo_map.tick_of(position, rounding)) else fail :overflow
+  claim never allocates
+  claim if succeeds { time.gives(result, rounding) }
+  claim if fails {
+    fails :overflow and every n: Int { not time.gives(n, rounding) }
+  }
+
+  tick = @tempo_map.tick_of(position, rounding)
+  proof ratios.gives_one_answer(time, tick, rounding)
+  Int.of(tick) else fail :overflow
 }
 
 // Returns the tick's exact position, rounded once to a grid with that many steps to the whole note.

@@ -1,0 +1,325 @@
+// Why each line gives the time that adding up every earlier tempo would.
+part of tempos
+
+spec fn Slope.is_for(self, rate: Int, tempo: Fraction) -> Bool {
+  @rise == 2 * (240 * rate * tempo.denominator) and @run == 2 * tempo.numerator
+}
+
+// The line has the change's tempo, and reaches its position at the right time.
+spec fn is_line(
+  slope: Slope,
+  offset: Ratio,
+  rate: Int,
+  changes: [TempoChange],
+  index: Int,
+) -> Bool {
+  opaque
+
+  changes.get(index) is some(change)
+    and slope.is_for(rate, change.tempo)
+    and offset.bottom > 0
+    and slope.time(offset, change.position).equals(start_time(rate, changes, index))
+}
+
+spec fn are_lines(
+  lines: [Line],
+  first_ticks: [i128],
+  rate: Int,
+  changes: [TempoChange],
+  count: Int,
+) -> Bool {
+  lines.size == count and first_ticks.size == count and every i in 0..count {
+    is_line(lines[i].slope, lines[i].offset.number, rate, changes, i)
+      and start_time(rate, changes, i).gives(first_ticks[i], :ceiling)
+  }
+}
+
+spec fn is_bounded(offset: Ratio) -> Bool {
+  max(offset.top, -offset.top) < (1 << 94) * offset.bottom
+}
+
+proof fn time_in_halves(line: Line, position: Fraction, top: Int, halves: Int, rounding: Round) {
+  spec rest = line.offset.rest().times(position.denominator, 1)
+  spec product = position.numerator * line.slope.rise
+
+  require rest.is_halves(top - 2 * product)
+  require ratios.is_halved_quotient(halves - 2 * line.offset.whole, top, position.denominator)
+
+  claim every tick: i128 {
+    if words.rounds_to(tick, halves, 2 * line.slope.run, rounding) {
+      line.slope.time(line.offset.number, position).gives(tick, rounding)
+    }
+  } by {
+    spec sum = ratios.whole(product).plus(rest)
+    spec share = sum.times(1, position.denominator)
+    spec total = ratios.whole(line.offset.whole).plus(share)
+    ratios.adding_to_halves(rest, top - 2 * product, product)
+    ratios.dividing_halves(sum, top, position.denominator, halves - 2 * line.offset.whole)
+    ratios.adding_to_halves(share, halves - 2 * line.offset.whole, line.offset.whole)
+    ratios.halves_give_the_same(total, halves, line.slope.run, tick, rounding)
+    prove total.times(1, line.slope.run) == line.slope.time(line.offset.number, position)
+  }
+}
+
+// A line that's right where its tempo starts is right everywhere.
+proof fn line_follows_tempo(
+  slope: Slope,
+  offset: Ratio,
+  start: Ratio,
+  rate: Int,
+  change: TempoChange,
+  position: Fraction,
+) {
+  require slope.is_for(rate, change.tempo),
+    offset.bottom > 0,
+    slope.time(offset, change.position).equals(start)
+  claim slope.time(offset, position).equals(time_after(start, rate, change, position))
+
+  spec first = slope.time(offset, change.position)
+  spec notes = exact(position).minus(exact(change.position))
+  spec taken = notes.times(240 * rate * change.tempo.denominator, change.tempo.numerator)
+  line_rises(
+    slope,
+    offset,
+    change.position,
+    position,
+    240 * rate * change.tempo.denominator,
+    change.tempo.numerator,
+  )
+  ratios.adding_to_equals(first, start, taken)
+  ratios.in_order(slope.time(offset, position), first.plus(taken), start.plus(taken))
+}
+
+proof fn line_rises(
+  slope: Slope,
+  offset: Ratio,
+  from: Fraction,
+  to: Fraction,
+  top: Int,
+  bottom: Int,
+) {
+  spec taken = exact(to).minus(exact(from)).times(top, bottom)
+
+  require offset.bottom > 0, slope.rise == 2 * top, slope.run == 2 * bottom
+
+  claim taken.bottom > 0 and slope.time(offset, to).equals(slope.time(offset, from).plus(taken))
+
+  spec start = slope.time(offset, from)
+  spec end = slope.time(offset, to)
+  spec notes = exact(to).minus(exact(from))
+  spec factor = 2 * offset.bottom
+  prove end.top * from.denominator - start.top * to.denominator == taken.top * factor
+  prove start.bottom == factor * bottom * from.denominator
+    and end.bottom == factor * bottom * to.denominator
+  sum_is(start, taken, end, factor, bottom, from.denominator, to.denominator)
+}
+
+// With the three bottoms in these factors, it's enough to compare the tops.
+proof fn sum_is(a: Ratio, b: Ratio, sum: Ratio, k: Int, m: Int, p: Int, q: Int) {
+  require k > 0, m > 0, p > 0, q > 0, sum.top * p - a.top * q == b.top * k
+  require a.bottom == k * m * p, b.bottom == m * p * q, sum.bottom == k * m * q
+  claim sum.equals(a.plus(b))
+
+  prove a.plus(b).top == (m * p * p) * sum.top
+  prove a.plus(b).bottom == (m * p * p) * sum.bottom
+}
+
+// This is how `Offset.next` makes a line reach a position at a given time.
+proof fn line_meets(slope: Slope, offset: Ratio, position: Fraction, time: Ratio, factor: Int) {
+  require factor > 0, time.bottom == factor * position.denominator, offset.bottom == time.bottom
+  require offset.top == time.top * slope.run - factor * position.numerator * slope.rise
+  claim slope.time(offset, position).equals(time)
+
+  spec top = offset.top * position.denominator + position.numerator * slope.rise * offset.bottom
+  prove top == time.top * slope.run * position.denominator
+}
+
+proof fn line_starts_on_time(
+  lines: [Line],
+  first_ticks: [i128],
+  rate: Int,
+  changes: [TempoChange],
+  index: Int,
+  slope: Slope,
+  offset: Ratio,
+) {
+  require are_good(rate, changes),
+    0 <= index < changes.size,
+    are_lines(lines, first_ticks, rate, changes, index)
+  require slope.is_for(rate, changes[index].tempo)
+  require if index == 0 {
+    offset == ratios.whole(0)
+  } else {
+    slope.time(offset, changes[index].position)
+      .equals(lines[index - 1].slope.time(lines[index - 1].offset.number, changes[index].position))
+  }
+
+  claim is_line(slope, offset, rate, changes, index)
+  claim slope.time(offset, changes[index].position).equals(start_time(rate, changes, index))
+
+  if index > 0 {
+    spec last = lines[index - 1]
+    spec position = changes[index].position
+    prove is_line(last.slope, last.offset.number, rate, changes, index - 1)
+    line_follows_tempo(
+      last.slope,
+      last.offset.number,
+      start_time(rate, changes, index - 1),
+      rate,
+      changes[index - 1],
+      position,
+    )
+    ratios.in_order(
+      slope.time(offset, position),
+      last.slope.time(last.offset.number, position),
+      start_time(rate, changes, index),
+    )
+    prove offset.bottom > 0
+  }
+}
+
+proof fn positions_are_in_order(rate: Int, changes: [TempoChange], i: Int, j: Int) {
+  require are_good(rate, changes), 0 <= i <= j < changes.size
+  decreases j
+  claim exact(changes[i].position).is_at_most(exact(changes[j].position))
+
+  if i < j {
+    positions_are_in_order(rate, changes, i, j - 1)
+    ratios.in_order(
+      exact(changes[i].position),
+      exact(changes[j - 1].position),
+      exact(changes[j].position),
+    )
+  }
+}
+
+// No tempo lasts longer than a million whole notes do at the slowest tempo and the fastest rate.
+const longest_tempo = last_position * 240 * max_rate
+
+proof fn tempo_is_bounded(start: Ratio, rate: Int, change: TempoChange, end: Fraction, count: Int) {
+  spec time = time_after(start, rate, change, end)
+
+  require 1 <= rate <= max_rate, is_good(change), change.position.numerator >= 0
+  require exact(change.position).is_at_most(exact(end)),
+    end.numerator <= last_position * end.denominator
+  require start.bottom > 0, 0 <= start.top <= count * longest_tempo * start.bottom
+
+  claim time.bottom > 0 and 0 <= time.top <= (count + 1) * longest_tempo * time.bottom
+
+  spec notes = exact(end).minus(exact(change.position))
+  spec pace = 240 * rate * change.tempo.denominator
+  prove notes.bottom > 0 and 0 <= notes.top <= last_position * notes.bottom
+  prove 0 <= pace <= 240 * max_rate * change.tempo.numerator
+  mul_monotonic(notes.top, last_position * notes.bottom, pace)
+  mul_monotonic(pace, 240 * max_rate * change.tempo.numerator, notes.bottom)
+  spec taken = notes.times(pace, change.tempo.numerator)
+  prove taken.bottom > 0 and 0 <= taken.top <= longest_tempo * taken.bottom
+  mul_monotonic(taken.top, longest_tempo * taken.bottom, start.bottom)
+  mul_monotonic(start.top, count * longest_tempo * start.bottom, taken.bottom)
+}
+
+proof fn start_is_bounded(rate: Int, changes: [TempoChange], index: Int) {
+  spec start = start_time(rate, changes, index)
+
+  require are_good(rate, changes), 0 <= index < changes.size
+  decreases index
+
+  claim start.bottom > 0 and 0 <= start.top <= index * longest_tempo * start.bottom
+
+  if index > 0 {
+    start_is_bounded(rate, changes, index - 1)
+    positions_are_in_order(rate, changes, 0, index - 1)
+    tempo_is_bounded(
+      start_time(rate, changes, index - 1),
+      rate,
+      changes[index - 1],
+      changes[index].position,
+      index - 1,
+    )
+  }
+}
+
+// The offset is time * run - position * rise.
+proof fn offset_is_small(slope: Slope, offset: Ratio, position: Fraction, time: Ratio) {
+  require offset.bottom > 0, slope.time(offset, position).equals(time)
+  require 0 <= position.numerator <= last_position * position.denominator,
+    0 <= time.top <= (1 << 62) * time.bottom
+  claim is_bounded(offset)
+
+  spec own = slope.time(offset, position)
+  spec under = offset.bottom * position.denominator
+  ratios.in_order(ratios.whole(0), time, own)
+  ratios.in_order(own, time, ratios.whole(1 << 62))
+  mul_monotonic(slope.run, 1 << 31, under)
+  prove 0 <= own.top <= (1 << 93) * under
+  prove 0 <= position.numerator * slope.rise <= (1 << 80) * position.denominator
+  mul_monotonic(position.numerator * slope.rise, (1 << 80) * position.denominator, offset.bottom)
+  prove -(1 << 80) * under <= offset.top * position.denominator <= (1 << 93) * under
+  prove -(1 << 80) * offset.bottom <= offset.top <= (1 << 93) * offset.bottom
+}
+
+proof fn offset_is_bounded(
+  rate: Int,
+  changes: [TempoChange],
+  index: Int,
+  slope: Slope,
+  offset: Ratio,
+) {
+  require are_good(rate, changes),
+    0 <= index < changes.size,
+    is_line(slope, offset, rate, changes, index)
+  claim is_bounded(offset)
+
+  spec start = start_time(rate, changes, index)
+  start_is_bounded(rate, changes, index)
+  mul_monotonic(index, max_changes, start.bottom)
+  positions_are_in_order(rate, changes, 0, index)
+  offset_is_small(slope, offset, changes[index].position, start)
+}
+
+// The change at that index is the last that isn't after the position, or else the first.
+spec fn holds_at(changes: [TempoChange], position: Fraction, index: Int) -> Bool {
+  0 <= index < changes.size
+    and (index == 0 or exact(changes[index].position).is_at_most(exact(position)))
+    and (index == changes.size - 1
+      or not exact(changes[index + 1].position).is_at_most(exact(position)))
+}
+
+proof fn only_one_holds(rate: Int, changes: [TempoChange], position: Fraction, index: Int) {
+  require are_good(rate, changes), holds_at(changes, position, index)
+  claim change_at(changes, position) == index
+
+  spec last = change_at(changes, position)
+  if last > index {
+    positions_are_in_order(rate, changes, index + 1, last)
+    ratios.in_order(
+      exact(changes[index + 1].position),
+      exact(changes[last].position),
+      exact(position),
+    )
+  }
+}
+
+proof fn line_gives_time(map: TempoMap, index: Int, position: Fraction, rounding: Round) {
+  require 0 <= index < map.changes.size, change_at(map.changes, position) == index
+
+  spec line = map.lines[index]
+  spec time = time_of(map.rate, map.changes, position)
+
+  claim every tick: i128 {
+    if line.slope.time(line.offset.number, position).gives(tick, rounding) {
+      time.gives(tick, rounding)
+    }
+  } by {
+    prove is_line(line.slope, line.offset.number, map.rate, map.changes, index)
+    line_follows_tempo(
+      line.slope,
+      line.offset.number,
+      start_time(map.rate, map.changes, index),
+      map.rate,
+      map.changes[index],
+      position,
+    )
+    ratios.equals_give_the_same(line.slope.time(line.offset.number, position), time, tick, rounding)
+  }
+}
