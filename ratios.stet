@@ -65,6 +65,20 @@ pub proof fn adding_to_equals(a: Ratio, b: Ratio, c: Ratio) {
   multiply_both_sides(a.top * b.bottom, b.top * a.bottom, c.bottom * c.bottom)
 }
 
+pub proof fn adding_keeps_order(start: Ratio, a: Ratio, b: Ratio) {
+  require start.bottom > 0, a.is_at_most(b)
+  claim start.plus(a).is_at_most(start.plus(b))
+
+  mul_monotonic(a.top * b.bottom, b.top * a.bottom, start.bottom * start.bottom)
+}
+
+pub proof fn scaling_keeps_order(a: Ratio, b: Ratio, top: Int, bottom: Int) {
+  require a.is_at_most(b), top > 0, bottom > 0
+  claim a.times(top, bottom).is_at_most(b.times(top, bottom))
+
+  mul_monotonic(a.top * b.bottom, b.top * a.bottom, top * bottom)
+}
+
 pub proof fn gives_one_answer(x: Ratio, n: Int, rounding: Round) {
   require x.gives(n, rounding)
   claim every other: Int {
@@ -106,6 +120,28 @@ pub proof fn equals_give_the_same(a: Ratio, b: Ratio, n: Int, rounding: Round) {
   equals_have_same_side(a, b, 2 * n + 1)
   equals_have_same_side(a, b, 2 * n + 2)
   same_sides_give_the_same(a, b, n, rounding)
+}
+
+proof fn sides_are_in_order(a: Ratio, b: Ratio, n: Int) {
+  require a.is_at_most(b)
+  claim a.side(n, 2) <= b.side(n, 2)
+
+  if a.side(n, 2) >= 0 { in_order(Ratio { top: n, bottom: 2 }, a, b) }
+}
+
+pub proof fn rounding_keeps_order(a: Ratio, b: Ratio, m: Int, n: Int, rounding: Round) {
+  require a.is_at_most(b), a.gives(m, rounding), b.gives(n, rounding)
+  claim m <= n
+
+  // If m were the greater, both numbers would be between it and n, and round the same way.
+  if m > n {
+    sides_are_in_order(a, b, 2 * m - 2)
+    prove (m - 1) * b.bottom < b.top < (n + 1) * b.bottom
+    prove m == n + 1
+    sides_are_in_order(a, b, 2 * n + 1)
+    sides_are_in_order(a, b, 2 * n + 2)
+    prove (a.top < 0) == (n < 0) and (b.top < 0) == (n < 0)
+  }
 }
 
 // A number's halves are on the same side of any whole number as it is.

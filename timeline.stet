@@ -103,6 +103,26 @@ pub fn Timeline.position_of(self, place: Place) -> Fraction fails Refusal | frac
   @meter_map.position_of(place)
 }
 
+// A later position never gets an earlier tick.
+pub proof fn ticks_are_in_order(piece: Timeline, a: Fraction, b: Fraction, rounding: Round) {
+  require a.is_less_than(b)
+  claim if piece.tick_of(a, rounding) returns first and piece.tick_of(b, rounding) returns second {
+    first <= second
+  }
+
+  spec map = piece.tempo_map
+  spec a_time = tempos.time_of(map.rate, map.changes, a)
+  spec b_time = tempos.time_of(map.rate, map.changes, b)
+  tempos.times_are_in_order(map.rate, map.changes, a, b)
+  prove every m: Int {
+    every n: Int {
+      if a_time.gives(m, rounding) and b_time.gives(n, rounding) { m <= n }
+    }
+  } by {
+    ratios.rounding_keeps_order(a_time, b_time, m, n, rounding)
+  }
+}
+
 // A position's place leads back to precisely that position.
 pub proof fn place_leads_back(piece: Timeline, position: Fraction) {
   claim if piece.place_of(position) returns place { piece.position_of(place) == position }

@@ -323,3 +323,47 @@ proof fn line_gives_time(map: TempoMap, index: Int, position: Fraction, rounding
     ratios.equals_give_the_same(line.slope.time(line.offset.number, position), time, tick, rounding)
   }
 }
+
+proof fn time_rises(start: Ratio, rate: Int, change: TempoChange, a: Fraction, b: Fraction) {
+  require start.bottom > 0, rate > 0, is_good(change), exact(a).is_at_most(exact(b))
+  claim time_after(start, rate, change, a).is_at_most(time_after(start, rate, change, b))
+
+  spec pace = 240 * rate * change.tempo.denominator
+  spec a_notes = exact(a).minus(exact(change.position))
+  spec b_notes = exact(b).minus(exact(change.position))
+  ratios.adding_keeps_order(exact(change.position).times(-1, 1), exact(a), exact(b))
+  ratios.scaling_keeps_order(a_notes, b_notes, pace, change.tempo.numerator)
+  ratios.adding_keeps_order(
+    start,
+    a_notes.times(pace, change.tempo.numerator),
+    b_notes.times(pace, change.tempo.numerator),
+  )
+}
+
+proof fn time_follows_start(start: Ratio, rate: Int, change: TempoChange, position: Fraction) {
+  require start.bottom > 0,
+    rate > 0,
+    is_good(change),
+    exact(change.position).is_at_most(exact(position))
+  claim start.is_at_most(time_after(start, rate, change, position))
+
+  spec taken = exact(position)
+    .minus(exact(change.position))
+    .times(240 * rate * change.tempo.denominator, change.tempo.numerator)
+  prove taken.top >= 0 and taken.bottom > 0
+  ratios.adding_keeps_order(start, ratios.whole(0), taken)
+}
+
+proof fn starts_are_in_order(rate: Int, changes: [TempoChange], i: Int, j: Int) {
+  require are_good(rate, changes), 0 <= i <= j < changes.size
+  decreases j
+  claim start_time(rate, changes, i).is_at_most(start_time(rate, changes, j))
+
+  start_is_bounded(rate, changes, i)
+  if i < j {
+    spec last = start_time(rate, changes, j - 1)
+    starts_are_in_order(rate, changes, i, j - 1)
+    time_follows_start(last, rate, changes[j - 1], changes[j].position)
+    ratios.in_order(start_time(rate, changes, i), last, start_time(rate, changes, j))
+  }
+}
