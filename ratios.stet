@@ -65,6 +65,13 @@ pub proof fn adding_to_equals(a: Ratio, b: Ratio, c: Ratio) {
   multiply_both_sides(a.top * b.bottom, b.top * a.bottom, c.bottom * c.bottom)
 }
 
+pub proof fn scaling_equals(a: Ratio, b: Ratio, top: Int, bottom: Int) {
+  require a.equals(b), bottom > 0
+  claim a.times(top, bottom).equals(b.times(top, bottom))
+
+  multiply_both_sides(a.top * b.bottom, b.top * a.bottom, top * bottom)
+}
+
 pub proof fn adding_keeps_order(start: Ratio, a: Ratio, b: Ratio) {
   require start.bottom > 0, a.is_at_most(b)
   claim start.plus(a).is_at_most(start.plus(b))
@@ -81,7 +88,7 @@ pub proof fn scaling_keeps_order(a: Ratio, b: Ratio, top: Int, bottom: Int) {
 
 pub proof fn gives_one_answer(x: Ratio, n: Int, rounding: Round) {
   require x.gives(n, rounding)
-  claim every other: Int {
+  claim every other: i128 {
     if x.gives(other, rounding) { other == n }
   } by {
     words.rounding_has_one_answer(other, n, x.top, x.bottom, rounding)

@@ -91,6 +91,8 @@ fn divide(top: Integer, bottom: Integer) -> (i128, Integer) {
   claim 0 <= result.1.value() < bottom.value()
 
   found = top.magnitude.long_div_rem(bottom.magnitude) else panic("the bottom is positive")
+  prove found.quotient.value() * bottom.value() <= top.magnitude.value()
+  prove found.quotient.value() < fixed_one
   quotient = found.quotient.to_integer().to_i128() else panic("the quotient fits")
   rest = found.remainder.to_integer()
   if not top.negative { return (quotient, rest) }
@@ -151,7 +153,8 @@ fn neighbors(fixed: i128) -> (Near, Near) {
 fn Near.room_for(self, other: Near) -> Int { (Int.max_value() - @bottom) / other.bottom }
 
 fn Near.toward(self, other: Near, turns: Int) -> Near {
-  claim result.top == @top + turns * other.top and result.bottom == @bottom + turns * other.bottom
+  proved require turns >= 0, @bottom + turns * other.bottom < 1 << 63
 
+  proof mul_monotonic(other.top, other.bottom, turns)
   Near { top: @top + turns * other.top, bottom: @bottom + turns * other.bottom }
 }

@@ -19,12 +19,16 @@ pub type Grid = Int where 1 <= it <= 1_000_000_000
 // From this position on, there are `tempo` quarter notes a minute, whatever the meter.
 pub data TempoChange { position: Fraction, tempo: Fraction }
 
+// This calls no ordinary code, or a caller under `must not panic` could only assume that it
+// returns.
 pub spec fn are_good(rate: Int, changes: [TempoChange]) -> Bool {
   1 <= rate <= 1_000_000
     and 1 <= changes.size <= 10_000
     and changes[0].position.numerator == 0
     and every change in changes { is_good(change) }
-    and every i in 1..changes.size { changes[i - 1].position.is_less_than(changes[i].position) }
+    and every i in 1..changes.size {
+      not exact(changes[i].position).is_at_most(exact(changes[i - 1].position))
+    }
 }
 
 spec fn is_good(change: TempoChange) -> Bool {
@@ -62,6 +66,26 @@ spec fn time_after(start: Ratio, rate: Int, change: TempoChange, position: Fract
 
   notes = exact(position).minus(exact(change.position))
   start.plus(notes.times(240 * rate * change.tempo.denominator, change.tempo.numerator))
+}
+
+// The exact position that a tick falls on, by the tempo that holds then and all those before it.
+pub spec fn position_at(rate: Int, changes: [TempoChange], tick: Int) -> Ratio {
+  index = change_at_tick(rate, changes, tick)
+  position_after(start_time(rate, changes, index), rate, changes[index], tick)
+}
+
+spec fn change_at_tick(rate: Int, changes: [TempoChange], tick: Int) -> Int {
+  range_list(0, changes.size)
+      .find_last_where(i => start_time(rate, changes, i).is_at_most(ratios.whole(tick)))
+    else 0
+}
+
+spec fn position_after(start: Ratio, rate: Int, change: TempoChange, tick: Int) -> Ratio {
+  opaque
+
+  ticks = ratios.whole(tick).minus(start)
+  exact(change.position)
+    .plus(ticks.times(change.tempo.numerator, 240 * rate * change.tempo.denominator))
 }
 
 // Time never goes back, even across a change.
@@ -133,6 +157,12 @@ spec fn Slope.time(self, offset: Ratio, position: Fraction) -> Ratio {
   offset.plus(exact(position).times(@rise, 1)).times(1, @run)
 }
 
+spec fn Slope.position(self, offset: Ratio, tick: Int) -> Ratio {
+  opaque
+
+  ratios.whole(tick * @run).minus(offset).times(1, @rise)
+}
+
 // A whole note takes 240 / tempo seconds. Both parts are doubled, so that times `run`, the halfway
 // point between two ticks is a whole number too.
 fn Slope.new(rate: Int, tempo: Fraction) -> Slope {
@@ -156,7 +186,10 @@ inline fn Line.tick_of(self, position: Fraction, rounding: Round) -> i128 {
 }
 
 fn Line.steps_at(self, tick: Int, grid: Grid, rounding: Round) -> i128 {
+  claim @slope.position(@offset.number, tick).times(grid, 1).gives(result, rounding)
+
   halves = 2 * grid * (i128(tick) * @slope.run - @offset.whole) - @offset.rest_in_halves(grid)
+  proof steps_in_halves(self, tick, grid, halves, rounding)
   round(halves, @slope.rise, rounding)
 }
 
@@ -270,6 +303,11 @@ pub fn TempoMap.tick_of(self, position: Fraction, rounding: Round) -> i128 {
 
 // Returns a tick's position, as a number of the grid's steps from 0.
 pub fn TempoMap.steps_at(self, tick: Int, grid: Grid, rounding: Round) -> i128 {
+  claim position_at(@rate, @changes, tick).times(grid, 1).gives(result, rounding)
+
   started = @first_ticks.partition_point(first => first <= tick)
-  @lines[max(started - 1, 0)].steps_at(tick, grid, rounding)
+  proof only_one_has_tick(self, tick, started)
+  index = max(started - 1, 0)
+  proof line_gives_steps(self, index, tick, grid, rounding)
+  @lines[index].steps_at(tick, grid, rounding)
 }

@@ -4,6 +4,8 @@
 
 pub module
 
+must not panic
+
 import ./fraction { Fraction }
 import ./meters { MeterMap }
 import ./ratios
@@ -37,6 +39,7 @@ pub fn Timeline.new(
 ) -> Timeline fails Refusal | fraction.Error {
   spec is_good = tempos.are_good(rate, tempo_changes) and meters.are_good(meter_changes)
 
+  claim terminates
   claim (fails Refusal) == not is_good
   claim if succeeds { result.meter_map.changes == meter_changes }
   claim if succeeds {
@@ -60,6 +63,7 @@ pub fn Timeline.tick_of(self, position: Fraction, rounding: Round = :half_even) 
   spec time = tempos.time_of(@tempo_map.rate, @tempo_map.changes, position)
 
   claim never allocates
+  claim terminates
   claim if succeeds { time.gives(result, rounding) }
   claim if fails {
     fails :overflow and every n: Int { not time.gives(n, rounding) }
@@ -73,7 +77,23 @@ pub fn Timeline.tick_of(self, position: Fraction, rounding: Round = :half_even) 
 // Returns the tick's exact position, rounded once to a grid with that many steps to the whole note.
 pub fn Timeline.position_at(self, tick: Int, grid: Int, rounding: Round = :half_even) -> Fraction
     fails Refusal | fraction.Error {
+  spec exact_steps = tempos.position_at(@tempo_map.rate, @tempo_map.changes, tick).times(grid, 1)
+  spec is_good = 1 <= grid <= 1_000_000_000
+
   claim never allocates
+  claim terminates
+  claim (fails Refusal) == not is_good
+  claim if succeeds {
+    any n: i128 {
+      exact_steps.gives(n, rounding) and result.is_exactly(n, grid)
+    }
+  }
+
+  claim if fails and is_good {
+    fails :overflow and any n: i128 {
+      exact_steps.gives(n, rounding) and not fraction.fits(n, grid)
+    }
+  }
 
   steps_per_note = Grid.of(grid) else fail Refusal.grid_out_of_range
   Fraction.from_wide(@tempo_map.steps_at(tick, steps_per_note, rounding), steps_per_note)
@@ -83,6 +103,7 @@ pub fn Timeline.position_at(self, tick: Int, grid: Int, rounding: Round = :half_
 // starts.
 pub fn Timeline.place_of(self, position: Fraction) -> Place fails fraction.Error {
   claim never allocates
+  claim terminates
   claim if succeeds { @is_at(result, position) }
   claim if fails {
     fails :overflow and every place: Place { not @is_at(place, position) }
@@ -94,6 +115,7 @@ pub fn Timeline.place_of(self, position: Fraction) -> Place fails fraction.Error
 // This refuses a beat that the bar doesn't have, and a part that isn't from 0 to below 1.
 pub fn Timeline.position_of(self, place: Place) -> Fraction fails Refusal | fraction.Error {
   claim never allocates
+  claim terminates
   claim (fails Refusal) == not @has(place)
   claim if succeeds { @is_at(place, result) }
   claim if fails and @has(place) {

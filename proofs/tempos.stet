@@ -367,3 +367,127 @@ proof fn starts_are_in_order(rate: Int, changes: [TempoChange], i: Int, j: Int) 
     ratios.in_order(start_time(rate, changes, i), last, start_time(rate, changes, j))
   }
 }
+
+proof fn steps_in_halves(line: Line, tick: Int, grid: Int, halves: Int, rounding: Round) {
+  spec rest = line.offset.rest().times(grid, 1)
+  spec product = grid * (tick * line.slope.run - line.offset.whole)
+
+  require rest.is_halves(2 * product - halves)
+
+  claim every steps: i128 {
+    if words.rounds_to(steps, halves, 2 * line.slope.rise, rounding) {
+      line.slope.position(line.offset.number, tick).times(grid, 1).gives(steps, rounding)
+    }
+  } by {
+    spec total = ratios.whole(product).minus(rest)
+    ratios.adding_to_halves(rest, 2 * product - halves, product)
+    ratios.halves_give_the_same(total, halves, line.slope.rise, steps, rounding)
+    prove total.times(1, line.slope.rise)
+      == line.slope.position(line.offset.number, tick).times(grid, 1)
+  }
+}
+
+// A change's first tick is after a tick just when the change is.
+proof fn first_tick_stands_in(map: TempoMap, tick: Int, index: Int) {
+  require 0 <= index < map.changes.size
+  claim (map.first_ticks[index] <= tick)
+    == start_time(map.rate, map.changes, index).is_at_most(ratios.whole(tick))
+
+  prove start_time(map.rate, map.changes, index).gives(map.first_ticks[index], :ceiling)
+}
+
+proof fn only_one_has_tick(map: TempoMap, tick: Int, started: Int) {
+  spec index = max(started - 1, 0)
+
+  require 0 <= started <= map.changes.size, started == 0 or map.first_ticks[started - 1] <= tick
+  require started == map.changes.size or tick < map.first_ticks[started]
+
+  claim change_at_tick(map.rate, map.changes, tick) == index
+
+  spec last = change_at_tick(map.rate, map.changes, tick)
+  first_tick_stands_in(map, tick, index)
+  prove range_list(0, map.changes.size)[index] == index
+  if last > index {
+    first_tick_stands_in(map, tick, started)
+    starts_are_in_order(map.rate, map.changes, started, last)
+    ratios.in_order(
+      start_time(map.rate, map.changes, started),
+      start_time(map.rate, map.changes, last),
+      ratios.whole(tick),
+    )
+  }
+}
+
+// From any point on a line, the rest of the way to a tick is at the line's slope.
+proof fn line_runs(slope: Slope, offset: Ratio, from: Fraction, tick: Int, top: Int, bottom: Int) {
+  spec ticks = ratios.whole(tick).minus(slope.time(offset, from))
+  spec sum = exact(from).plus(ticks.times(bottom, top))
+
+  require offset.bottom > 0, slope.rise == 2 * top, slope.run == 2 * bottom
+
+  claim slope.position(offset, tick).equals(sum)
+
+  spec factor = bottom * from.denominator * from.denominator
+  prove factor > 0 and slope.position(offset, tick).bottom > 0
+  prove sum.top == factor * slope.position(offset, tick).top
+  prove sum.bottom == factor * slope.position(offset, tick).bottom
+}
+
+proof fn line_leads_to_position(
+  slope: Slope,
+  offset: Ratio,
+  start: Ratio,
+  rate: Int,
+  change: TempoChange,
+  tick: Int,
+) {
+  require slope.is_for(rate, change.tempo),
+    offset.bottom > 0,
+    slope.time(offset, change.position).equals(start)
+  claim slope.position(offset, tick).equals(position_after(start, rate, change, tick))
+
+  spec first = slope.time(offset, change.position)
+  spec pace = 240 * rate * change.tempo.denominator
+  spec from_first = ratios.whole(tick).minus(first)
+  spec from_start = ratios.whole(tick).minus(start)
+  spec notes = from_first.times(change.tempo.numerator, pace)
+  line_runs(slope, offset, change.position, tick, pace, change.tempo.numerator)
+  prove from_first.equals(from_start)
+  ratios.scaling_equals(from_first, from_start, change.tempo.numerator, pace)
+  ratios.adding_to_equals(
+    notes,
+    from_start.times(change.tempo.numerator, pace),
+    exact(change.position),
+  )
+  ratios.in_order(
+    slope.position(offset, tick),
+    exact(change.position).plus(notes),
+    position_after(start, rate, change, tick),
+  )
+}
+
+proof fn line_gives_steps(map: TempoMap, index: Int, tick: Int, grid: Int, rounding: Round) {
+  require 0 <= index < map.changes.size, change_at_tick(map.rate, map.changes, tick) == index
+
+  spec line = map.lines[index]
+  spec on_line = line.slope.position(line.offset.number, tick)
+  spec position = position_at(map.rate, map.changes, tick)
+
+  claim every steps: i128 {
+    if on_line.times(grid, 1).gives(steps, rounding) {
+      position.times(grid, 1).gives(steps, rounding)
+    }
+  } by {
+    prove is_line(line.slope, line.offset.number, map.rate, map.changes, index)
+    line_leads_to_position(
+      line.slope,
+      line.offset.number,
+      start_time(map.rate, map.changes, index),
+      map.rate,
+      map.changes[index],
+      tick,
+    )
+    ratios.scaling_equals(on_line, position, grid, 1)
+    ratios.equals_give_the_same(on_line.times(grid, 1), position.times(grid, 1), steps, rounding)
+  }
+}

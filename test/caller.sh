@@ -2,7 +2,8 @@
 # A caller that says `must not panic` proves some of this package's claims again, and doesn't get
 # proofs/found. So a proof that only just passes here can stop that caller's release.
 #
-# It also has a copy of the demo's sequencer, so that no rhythm can crash one that starts from it.
+# It also has a copy of the demo's sequencer, so that no rhythm can crash one that starts from it,
+# and it makes a timeline from any numbers and asks it each question.
 set -e
 package=$PWD
 work=$(mktemp -d)
@@ -19,6 +20,7 @@ cat > src/main.stet <<'STET'
 must not panic
 
 import rhythm/fraction { Fraction }
+import rhythm/fraction/timeline { MeterChange, Place, TempoChange, Timeline }
 import ./rhythm { nested }
 
 fn main() {
@@ -30,6 +32,11 @@ fn main() {
 
   bar = nested(List.filled_by(Random.below(1 << 30), _ => Size(Random.below(1000))))
   Console.print("{bar.play(a, b, hit => Console.print("{hit}"))}")
+
+  n = Random.below(1 << 62) - 500
+  piece = Timeline(n, [TempoChange { position: a, tempo: b }], [MeterChange { bar: n, beats: n, unit: n }])
+  Console.print("{piece.tick_of(a)} {piece.position_at(n, n)} {piece.place_of(a).bar}")
+  Console.print("{piece.position_of(Place { bar: n, beat: n, part: b })}")
 }
 STET
 stet prove
