@@ -126,9 +126,11 @@ pub fn MeterMap.new(changes: [MeterChange]) -> MeterMap fails fraction.Error {
       and every others: List<Fraction> { not are_barlines(others, changes, changes.size) }
   }
 
+  // No bar is before the first, so the gap between two can't overflow.
   proof bars_are_in_order(changes)
   var barlines: List<Fraction> = [fraction.zero]
   for index in 1..changes.size {
+    // Each meter so far starts where the bars of the one before it end.
     invariant barlines.size == index and are_barlines(barlines, changes, index)
 
     meter = changes[index - 1]
@@ -162,7 +164,6 @@ pub fn MeterMap.place_of(self, position: Fraction) -> Place fails fraction.Error
 
   index = max(@barlines.partition_point(barline => not position.is_less_than(barline)) - 1, 0)
   meter = @changes[index]
-  proof bars_are_in_order(@changes)
   proof places_are_in_meter(self, position, index)
   (gone, part) = beats_since(@barlines[index], position, meter.unit)
   proof beats_make_place(self, position, index, gone, part)
@@ -211,7 +212,6 @@ pub fn MeterMap.position_of(self, place: Place) -> Fraction fails Refusal | frac
 
   index = max(@changes.partition_point(change => change.bar <= place.bar) - 1, 0)
   proof bars_are_in_order(@changes)
-  prove index == meter_of(@changes, place.bar)
   meter = @changes[index]
   if not (1 <= place.beat <= meter.beats) { fail Refusal.no_such_beat }
   if place.part.floor() != 0 { fail Refusal.part_out_of_range }

@@ -52,46 +52,32 @@ pub spec fn is_halved_quotient(quotient: Int, halves: Int, divisor: Int) -> Bool
 pub proof fn in_order(a: Ratio, b: Ratio, c: Ratio) {
   require a.is_at_most(b), b.is_at_most(c)
   claim a.is_at_most(c) and a.equals(c) == (a.equals(b) and b.equals(c))
-
-  prove (c.top * a.bottom - a.top * c.bottom) * b.bottom
-    == (b.top * a.bottom - a.top * b.bottom) * c.bottom
-      + (c.top * b.bottom - b.top * c.bottom) * a.bottom
 }
 
 pub proof fn adding_to_equals(a: Ratio, b: Ratio, c: Ratio) {
   require a.equals(b), c.bottom > 0
   claim a.plus(c).equals(b.plus(c))
-
-  multiply_both_sides(a.top * b.bottom, b.top * a.bottom, c.bottom * c.bottom)
 }
 
 pub proof fn scaling_equals(a: Ratio, b: Ratio, top: Int, bottom: Int) {
   require a.equals(b), bottom > 0
   claim a.times(top, bottom).equals(b.times(top, bottom))
-
-  multiply_both_sides(a.top * b.bottom, b.top * a.bottom, top * bottom)
 }
 
 pub proof fn adding_keeps_order(start: Ratio, a: Ratio, b: Ratio) {
   require start.bottom > 0, a.is_at_most(b)
   claim start.plus(a).is_at_most(start.plus(b))
-
-  mul_monotonic(a.top * b.bottom, b.top * a.bottom, start.bottom * start.bottom)
 }
 
 pub proof fn scaling_keeps_order(a: Ratio, b: Ratio, top: Int, bottom: Int) {
   require a.is_at_most(b), top > 0, bottom > 0
   claim a.times(top, bottom).is_at_most(b.times(top, bottom))
-
-  mul_monotonic(a.top * b.bottom, b.top * a.bottom, top * bottom)
 }
 
 pub proof fn gives_one_answer(x: Ratio, n: Int, rounding: Round) {
   require x.gives(n, rounding)
   claim every other: i128 {
     if x.gives(other, rounding) { other == n }
-  } by {
-    words.rounding_has_one_answer(other, n, x.top, x.bottom, rounding)
   }
 }
 
@@ -100,40 +86,23 @@ spec fn Ratio.side(self, n: Int, d: Int) -> Int {
   if @top * d < n * @bottom { -1 } else if @top * d == n * @bottom { 0 } else { 1 }
 }
 
-// Rounding only asks which side a number is on of 0, and of the halves from n - 1 to n + 1.
-proof fn same_sides_give_the_same(a: Ratio, b: Ratio, n: Int, rounding: Round) {
-  require a.gives(n, rounding), b.bottom > 0, a.side(0, 2) == b.side(0, 2)
-  require a.side(2 * n - 2, 2) == b.side(2 * n - 2, 2), a.side(2 * n - 1, 2) == b.side(2 * n - 1, 2)
-  require a.side(2 * n, 2) == b.side(2 * n, 2)
-  require a.side(2 * n + 1, 2) == b.side(2 * n + 1, 2), a.side(2 * n + 2, 2) == b.side(2 * n + 2, 2)
-  claim b.gives(n, rounding)
-}
-
 proof fn equals_have_same_side(a: Ratio, b: Ratio, n: Int) {
   require a.equals(b)
   claim a.side(n, 2) == b.side(n, 2)
-
-  prove (2 * a.top - n * a.bottom) * b.bottom == (2 * b.top - n * b.bottom) * a.bottom
 }
 
 pub proof fn equals_give_the_same(a: Ratio, b: Ratio, n: Int, rounding: Round) {
   require a.equals(b), a.gives(n, rounding)
   claim b.gives(n, rounding)
 
-  equals_have_same_side(a, b, 0)
   equals_have_same_side(a, b, 2 * n - 2)
   equals_have_same_side(a, b, 2 * n - 1)
   equals_have_same_side(a, b, 2 * n)
-  equals_have_same_side(a, b, 2 * n + 1)
-  equals_have_same_side(a, b, 2 * n + 2)
-  same_sides_give_the_same(a, b, n, rounding)
 }
 
 proof fn sides_are_in_order(a: Ratio, b: Ratio, n: Int) {
   require a.is_at_most(b)
   claim a.side(n, 2) <= b.side(n, 2)
-
-  if a.side(n, 2) >= 0 { in_order(Ratio { top: n, bottom: 2 }, a, b) }
 }
 
 pub proof fn rounding_keeps_order(a: Ratio, b: Ratio, m: Int, n: Int, rounding: Round) {
@@ -151,24 +120,6 @@ pub proof fn rounding_keeps_order(a: Ratio, b: Ratio, m: Int, n: Int, rounding: 
   }
 }
 
-// A number's halves are on the same side of any whole number as it is.
-proof fn halves_have_same_side(x: Ratio, halves: Int, n: Int) {
-  require x.is_halves(halves)
-  claim (halves < 2 * n) == (x.top < n * x.bottom) and (halves > 2 * n) == (x.top > n * x.bottom)
-
-  if halves < 2 * n { mul_monotonic(halves + 1, 2 * n, x.bottom) }
-  if halves > 2 * n { mul_monotonic(2 * n, halves - 1, x.bottom) }
-}
-
-proof fn quotients_have_same_side(x: Ratio, halves: Int, divisor: Int, n: Int) {
-  require x.is_halves(halves), divisor > 0, divisor % 2 == 0
-  claim Ratio { top: halves, bottom: 2 * divisor }.side(n, 2) == x.times(1, divisor).side(n, 2)
-
-  spec half = divisor / 2
-  prove divisor == 2 * half
-  halves_have_same_side(x, halves, n * half)
-}
-
 // Over an even divisor, a number's halves round just as it does.
 pub proof fn halves_give_the_same(x: Ratio, halves: Int, divisor: Int, n: Int, rounding: Round) {
   require x.is_halves(halves),
@@ -176,29 +127,11 @@ pub proof fn halves_give_the_same(x: Ratio, halves: Int, divisor: Int, n: Int, r
     divisor % 2 == 0,
     rounds_to(n, halves, 2 * divisor, rounding)
   claim x.times(1, divisor).gives(n, rounding)
-
-  quotients_have_same_side(x, halves, divisor, 0)
-  quotients_have_same_side(x, halves, divisor, 2 * n - 2)
-  quotients_have_same_side(x, halves, divisor, 2 * n - 1)
-  quotients_have_same_side(x, halves, divisor, 2 * n)
-  quotients_have_same_side(x, halves, divisor, 2 * n + 1)
-  quotients_have_same_side(x, halves, divisor, 2 * n + 2)
-  same_sides_give_the_same(
-    Ratio { top: halves, bottom: 2 * divisor },
-    x.times(1, divisor),
-    n,
-    rounding,
-  )
 }
 
 pub proof fn dividing_halves(x: Ratio, halves: Int, divisor: Int, quotient: Int) {
   require x.is_halves(halves), divisor > 0, is_halved_quotient(quotient, halves, divisor)
   claim x.times(1, divisor).is_halves(quotient)
-
-  spec n = quotient.floor_div(2)
-  if quotient % 2 == 0 { prove quotient == 2 * n } else { prove quotient == 2 * n + 1 }
-  halves_have_same_side(x, halves, n * divisor)
-  halves_have_same_side(x, halves, (n + 1) * divisor)
 }
 
 pub proof fn adding_to_halves(x: Ratio, halves: Int, n: Int) {

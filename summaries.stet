@@ -155,6 +155,5 @@ fn Near.room_for(self, other: Near) -> Int { (Int.max_value() - @bottom) / other
 fn Near.toward(self, other: Near, turns: Int) -> Near {
   proved require turns >= 0, @bottom + turns * other.bottom < 1 << 63
 
-  proof mul_monotonic(other.top, other.bottom, turns)
   Near { top: @top + turns * other.top, bottom: @bottom + turns * other.bottom }
 }

@@ -88,41 +88,6 @@ spec fn position_after(start: Ratio, rate: Int, change: TempoChange, tick: Int) 
     .plus(ticks.times(change.tempo.numerator, 240 * rate * change.tempo.denominator))
 }
 
-// Time never goes back, even across a change.
-pub proof fn times_are_in_order(rate: Int, changes: [TempoChange], a: Fraction, b: Fraction) {
-  require are_good(rate, changes), exact(a).is_at_most(exact(b))
-  claim time_of(rate, changes, a).is_at_most(time_of(rate, changes, b))
-
-  spec i = change_at(changes, a)
-  spec j = change_at(changes, b)
-  prove holds_at(changes, a, i) and holds_at(changes, b, j)
-  if i > 0 {
-    ratios.in_order(exact(changes[i].position), exact(a), exact(b))
-  }
-
-  prove i <= j
-  start_is_bounded(rate, changes, i)
-  start_is_bounded(rate, changes, j)
-  if i == j {
-    time_rises(start_time(rate, changes, i), rate, changes[i], a, b)
-  } else {
-    // The first is no later than the next change, and the second is no earlier than its own.
-    time_rises(start_time(rate, changes, i), rate, changes[i], a, changes[i + 1].position)
-    starts_are_in_order(rate, changes, i + 1, j)
-    time_follows_start(start_time(rate, changes, j), rate, changes[j], b)
-    ratios.in_order(
-      time_of(rate, changes, a),
-      start_time(rate, changes, i + 1),
-      start_time(rate, changes, j),
-    )
-    ratios.in_order(
-      time_of(rate, changes, a),
-      start_time(rate, changes, j),
-      time_of(rate, changes, b),
-    )
-  }
-}
-
 pub fn check(rate: Int, changes: [TempoChange]) fails Refusal {
   claim succeeds == are_good(rate, changes)
 

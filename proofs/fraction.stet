@@ -80,7 +80,6 @@ proof fn remainder_cancels(top: Int, bottom: Int, whole: Int, rest: Int) {
 
   divisors.gcd_ignores_multiples(bottom, rest, whole)
   divisors.gcd_ignores_order(rest, bottom)
-  divisors.gcd_ignores_order(top, bottom)
   divisors.gcd_divides(top, bottom)
   canceling(top, bottom, shared, top / shared, bottom / shared)
   fits_only_if_reduced_does(top, bottom, top / shared, bottom / shared)

@@ -42,9 +42,7 @@ proof fn barline_is_unique(
   decreases i
   claim a[i] == b[i]
 
-  if i == 0 {
-    fraction.equal_values_look_identical(a[0], b[0])
-  } else {
+  if i > 0 {
     barline_is_unique(a, b, changes, count, i - 1)
     position_is_unique(
       a[i],
@@ -108,7 +106,6 @@ proof fn difference(
   spec gap =
     (position.numerator * barline.denominator - barline.numerator * position.denominator) * unit
   spec under = position.denominator * barline.denominator
-  prove gap * bottom == ((end - start) * bottom + top) * under
   same_value(
     whole * part.denominator + part.numerator,
     part.denominator,
@@ -123,8 +120,6 @@ proof fn difference(
 proof fn same_value(n: Int, m: Int, a: Int, b: Int, c: Int, d: Int) {
   require b > 0, d > 0, a * d == c * b
   claim (n * b == a * m) == (n * d == c * m)
-
-  prove (n * b - a * m) * d == (n * d - c * m) * b
 }
 
 proof fn gap_fits(
@@ -151,7 +146,6 @@ proof fn gap_fits(
     }
   } by {
     difference(position, barline, unit, end, end_part, start, start_part, whole, part)
-    prove -bottom < top < bottom
     small_fits(
       top,
       bottom,
@@ -165,8 +159,6 @@ proof fn gap_fits(
 proof fn small_fits(top: Int, bottom: Int, n: Int, d: Int) {
   require bottom > 0, -bottom <= top <= bottom, 0 < d <= Int.max_value(), n * bottom == top * d
   claim fraction.fits(top, bottom)
-
-  prove -d <= n <= d
 
   fraction.fits_as(top, bottom, n, d)
 }
@@ -204,14 +196,6 @@ proof fn gap_is_exact(
     end - start + borrowed,
     part,
   )
-  same_value(
-    borrowed * part.denominator + part.numerator,
-    part.denominator,
-    gap.numerator,
-    gap.denominator,
-    top,
-    bottom,
-  )
 }
 
 // Counted in beats from 0, the position is start + whole + 1, and then back + part.
@@ -239,16 +223,7 @@ proof fn total(
     (position.numerator * barline.denominator - barline.numerator * position.denominator) * unit
   spec under = position.denominator * barline.denominator
   spec from_back = (start + 1) * back.denominator + back.numerator
-  same_value(
-    barline.numerator * unit,
-    barline.denominator,
-    start * start_part.denominator + start_part.numerator,
-    start_part.denominator,
-    from_back,
-    back.denominator,
-  )
   spec other_gap = position.numerator * unit * back.denominator - from_back * position.denominator
-  prove gap * (position.denominator * back.denominator) == other_gap * under
   same_value(
     whole * part.denominator + part.numerator,
     part.denominator,
@@ -279,8 +254,6 @@ proof fn rest_fits(
     if is_beats_after(position, barline, whole, part, unit) { fraction.fits(top, bottom) }
   } by {
     total(position, barline, whole, part, unit, start, start_part, back)
-    prove -back.denominator <= back.numerator < 0
-    prove -bottom <= top <= bottom
     small_fits(
       top,
       bottom,
@@ -340,7 +313,6 @@ proof fn top_fits(whole: Int, rest: Fraction, unit: Int) {
     fraction.is_multiple_of_reduced(left, position.denominator, rest.numerator, rest.denominator)
     prove position.numerator * unit == top * factor
     prove 1 <= factor <= position.denominator
-    prove -(1 << 74) < position.numerator * unit < 1 << 74
     fraction.fits_as(top, unit, position.numerator, factor)
   }
 }
@@ -354,15 +326,6 @@ proof fn dividing_beats(whole: Int, rest: Fraction, unit: Int, share: Fraction) 
   claim every position: Fraction {
     position.is_exactly(share.numerator, bottom)
       == is_mixed(whole, rest, position.numerator * unit, position.denominator)
-  } by {
-    same_value(
-      position.numerator * rest.denominator,
-      position.denominator,
-      share.numerator,
-      share.denominator,
-      top,
-      unit,
-    )
   }
 
   claim every position: Fraction {
@@ -389,10 +352,7 @@ proof fn fewer_beats(
 
   spec gap = a.numerator * b.denominator - b.numerator * a.denominator
   spec beats = (a_whole - b_whole) * a_part.denominator + a_part.numerator
-  prove (gap * (unit * a_part.denominator)) * barline.denominator
-    == (beats * (a.denominator * b.denominator)) * barline.denominator
   prove gap * (unit * a_part.denominator) == beats * (a.denominator * b.denominator)
-  prove (gap < 0) == (beats < 0)
 }
 
 spec fn is_before(a: Fraction, b: Fraction) -> Bool {
@@ -435,7 +395,6 @@ proof fn bar_follows_position(
   spec barline = map.barlines[index]
   spec whole = beats_before(meter, bar) + beat
   fewer_beats(position, barline, barline, whole, part, 0, meter.unit)
-  prove (whole < 0) == (bar < meter.bar)
   if index < map.changes.size - 1 {
     spec next = map.changes[index + 1].bar
     fewer_beats(
@@ -447,7 +406,6 @@ proof fn bar_follows_position(
       beats_before(meter, next),
       meter.unit,
     )
-    prove (whole < beats_before(meter, next)) == (bar < next)
   }
 }
 
@@ -470,7 +428,6 @@ proof fn is_before_later(map: MeterMap, position: Fraction, i: Int, j: Int) {
       beats_before(meter, map.changes[j].bar),
       meter.unit,
     )
-    fraction.order_is_consistent(position, start, map.barlines[j])
   }
 }
 
@@ -481,8 +438,6 @@ proof fn meter_has_bar(changes: [MeterChange], bar: Int) {
   }
 
   claim 0 <= meter_of(changes, bar) < changes.size
-
-  bars_are_in_order(changes)
 }
 
 // Any place that's at the position is in the meter that holds there.
@@ -492,7 +447,6 @@ proof fn places_are_in_meter(map: MeterMap, position: Fraction, index: Int) {
     if map.is_at(place, position) { meter_of(map.changes, place.bar) == index }
   } by {
     spec other = meter_of(map.changes, place.bar)
-    meter_has_bar(map.changes, place.bar)
     bar_follows_position(map, position, other, place.bar, place.beat - 1, place.part)
     if other < index { is_before_later(map, position, other + 1, index) }
     if index < other { is_before_later(map, position, index + 1, other) }
@@ -516,15 +470,12 @@ proof fn beats_are_unique(
   spec gap =
     (position.numerator * barline.denominator - barline.numerator * position.denominator) * unit
   spec under = position.denominator * barline.denominator
-  is_floor(a, a_part, gap, under)
   is_floor(b, b_part, gap, under)
 }
 
 proof fn is_floor(whole: Int, part: Fraction, top: Int, bottom: Int) {
   require bottom > 0, is_part(part), is_mixed(whole, part, top, bottom)
   claim whole * bottom <= top < (whole + 1) * bottom
-
-  prove (top - whole * bottom) * part.denominator == part.numerator * bottom
 }
 
 // The bar that the beats come to is in the same meter, and no other bar has the position.

@@ -25,8 +25,9 @@ proof fn one_is_nearest(low: Near, high: Near, fixed: Int, x: Ratio) {
         if d > 0 and n * x.bottom <= x.top * d { n * low.bottom <= low.top * d }
       }
     } by {
-      // Anything between the two would need a longer bottom than d.
       ratios.in_order(Ratio { top: n, bottom: d }, x, high.ratio())
+
+      // If n / d were between the two, both brackets would be positive, and d wouldn't be an Int.
       prove d
         == low.bottom * (high.top * d - n * high.bottom)
           + high.bottom * (n * low.bottom - low.top * d)
@@ -42,7 +43,6 @@ proof fn is_too_close(n: Int, d: Int, high: Near, fixed: Int) {
 
   mul_monotonic(n * fixed_one, (fixed + 1) * d, high.bottom)
   mul_monotonic(fixed * high.bottom, high.top * fixed_one, d)
-  mul_monotonic(d, Int.max_value(), high.bottom)
 }
 
 // Times a factor, `near` has the same floor as x, and is whole if x is.
@@ -55,8 +55,6 @@ proof fn same_floor(near: Near, x: Ratio, factor: Int, whole: Int) {
   claim (whole * x.bottom == x.top * factor)
     == (near.ratio().equals(x) and whole * near.bottom == near.top * factor)
 
-  ratios.in_order(Ratio { top: whole, bottom: factor }, near.ratio(), x)
-  prove 0 <= whole < factor
   is_not_above(near, x, whole + 1, factor)
 }
 

@@ -53,9 +53,7 @@ proof fn time_in_halves(line: Line, position: Fraction, top: Int, halves: Int, r
     spec sum = ratios.whole(product).plus(rest)
     spec share = sum.times(1, position.denominator)
     spec total = ratios.whole(line.offset.whole).plus(share)
-    ratios.adding_to_halves(rest, top - 2 * product, product)
     ratios.dividing_halves(sum, top, position.denominator, halves - 2 * line.offset.whole)
-    ratios.adding_to_halves(share, halves - 2 * line.offset.whole, line.offset.whole)
     ratios.halves_give_the_same(total, halves, line.slope.run, tick, rounding)
     prove total.times(1, line.slope.run) == line.slope.time(line.offset.number, position)
   }
@@ -87,7 +85,6 @@ proof fn line_follows_tempo(
     change.tempo.numerator,
   )
   ratios.adding_to_equals(first, start, taken)
-  ratios.in_order(slope.time(offset, position), first.plus(taken), start.plus(taken))
 }
 
 proof fn line_rises(
@@ -108,9 +105,6 @@ proof fn line_rises(
   spec end = slope.time(offset, to)
   spec notes = exact(to).minus(exact(from))
   spec factor = 2 * offset.bottom
-  prove end.top * from.denominator - start.top * to.denominator == taken.top * factor
-  prove start.bottom == factor * bottom * from.denominator
-    and end.bottom == factor * bottom * to.denominator
   sum_is(start, taken, end, factor, bottom, from.denominator, to.denominator)
 }
 
@@ -119,9 +113,6 @@ proof fn sum_is(a: Ratio, b: Ratio, sum: Ratio, k: Int, m: Int, p: Int, q: Int) 
   require k > 0, m > 0, p > 0, q > 0, sum.top * p - a.top * q == b.top * k
   require a.bottom == k * m * p, b.bottom == m * p * q, sum.bottom == k * m * q
   claim sum.equals(a.plus(b))
-
-  prove a.plus(b).top == (m * p * p) * sum.top
-  prove a.plus(b).bottom == (m * p * p) * sum.bottom
 }
 
 // This is how `Offset.next` makes a line reach a position at a given time.
@@ -129,9 +120,6 @@ proof fn line_meets(slope: Slope, offset: Ratio, position: Fraction, time: Ratio
   require factor > 0, time.bottom == factor * position.denominator, offset.bottom == time.bottom
   require offset.top == time.top * slope.run - factor * position.numerator * slope.rise
   claim slope.time(offset, position).equals(time)
-
-  spec top = offset.top * position.denominator + position.numerator * slope.rise * offset.bottom
-  prove top == time.top * slope.run * position.denominator
 }
 
 proof fn line_starts_on_time(
@@ -160,7 +148,6 @@ proof fn line_starts_on_time(
   if index > 0 {
     spec last = lines[index - 1]
     spec position = changes[index].position
-    prove is_line(last.slope, last.offset.number, rate, changes, index - 1)
     line_follows_tempo(
       last.slope,
       last.offset.number,
@@ -169,12 +156,6 @@ proof fn line_starts_on_time(
       changes[index - 1],
       position,
     )
-    ratios.in_order(
-      slope.time(offset, position),
-      last.slope.time(last.offset.number, position),
-      start_time(rate, changes, index),
-    )
-    prove offset.bottom > 0
   }
 }
 
@@ -183,14 +164,7 @@ proof fn positions_are_in_order(rate: Int, changes: [TempoChange], i: Int, j: In
   decreases j
   claim exact(changes[i].position).is_at_most(exact(changes[j].position))
 
-  if i < j {
-    positions_are_in_order(rate, changes, i, j - 1)
-    ratios.in_order(
-      exact(changes[i].position),
-      exact(changes[j - 1].position),
-      exact(changes[j].position),
-    )
-  }
+  if i < j { positions_are_in_order(rate, changes, i, j - 1) }
 }
 
 // No tempo lasts longer than a million whole notes do at the slowest tempo and the fastest rate.
@@ -209,12 +183,9 @@ proof fn tempo_is_bounded(start: Ratio, rate: Int, change: TempoChange, end: Fra
   spec notes = exact(end).minus(exact(change.position))
   spec pace = 240 * rate * change.tempo.denominator
   prove notes.bottom > 0 and 0 <= notes.top <= last_position * notes.bottom
-  prove 0 <= pace <= 240 * max_rate * change.tempo.numerator
   mul_monotonic(notes.top, last_position * notes.bottom, pace)
   mul_monotonic(pace, 240 * max_rate * change.tempo.numerator, notes.bottom)
   spec taken = notes.times(pace, change.tempo.numerator)
-  prove taken.bottom > 0 and 0 <= taken.top <= longest_tempo * taken.bottom
-  mul_monotonic(taken.top, longest_tempo * taken.bottom, start.bottom)
   mul_monotonic(start.top, count * longest_tempo * start.bottom, taken.bottom)
 }
 
@@ -250,12 +221,8 @@ proof fn offset_is_small(slope: Slope, offset: Ratio, position: Fraction, time: 
   spec under = offset.bottom * position.denominator
   ratios.in_order(ratios.whole(0), time, own)
   ratios.in_order(own, time, ratios.whole(1 << 62))
-  mul_monotonic(slope.run, 1 << 31, under)
   prove 0 <= own.top <= (1 << 93) * under
-  prove 0 <= position.numerator * slope.rise <= (1 << 80) * position.denominator
-  mul_monotonic(position.numerator * slope.rise, (1 << 80) * position.denominator, offset.bottom)
   prove -(1 << 80) * under <= offset.top * position.denominator <= (1 << 93) * under
-  prove -(1 << 80) * offset.bottom <= offset.top <= (1 << 93) * offset.bottom
 }
 
 proof fn offset_is_bounded(
@@ -273,7 +240,6 @@ proof fn offset_is_bounded(
   spec start = start_time(rate, changes, index)
   start_is_bounded(rate, changes, index)
   mul_monotonic(index, max_changes, start.bottom)
-  positions_are_in_order(rate, changes, 0, index)
   offset_is_small(slope, offset, changes[index].position, start)
 }
 
@@ -290,14 +256,7 @@ proof fn only_one_holds(rate: Int, changes: [TempoChange], position: Fraction, i
   claim change_at(changes, position) == index
 
   spec last = change_at(changes, position)
-  if last > index {
-    positions_are_in_order(rate, changes, index + 1, last)
-    ratios.in_order(
-      exact(changes[index + 1].position),
-      exact(changes[last].position),
-      exact(position),
-    )
-  }
+  if last > index { positions_are_in_order(rate, changes, index + 1, last) }
 }
 
 proof fn line_gives_time(map: TempoMap, index: Int, position: Fraction, rounding: Round) {
@@ -333,11 +292,6 @@ proof fn time_rises(start: Ratio, rate: Int, change: TempoChange, a: Fraction, b
   spec b_notes = exact(b).minus(exact(change.position))
   ratios.adding_keeps_order(exact(change.position).times(-1, 1), exact(a), exact(b))
   ratios.scaling_keeps_order(a_notes, b_notes, pace, change.tempo.numerator)
-  ratios.adding_keeps_order(
-    start,
-    a_notes.times(pace, change.tempo.numerator),
-    b_notes.times(pace, change.tempo.numerator),
-  )
 }
 
 proof fn time_follows_start(start: Ratio, rate: Int, change: TempoChange, position: Fraction) {
@@ -351,7 +305,6 @@ proof fn time_follows_start(start: Ratio, rate: Int, change: TempoChange, positi
     .minus(exact(change.position))
     .times(240 * rate * change.tempo.denominator, change.tempo.numerator)
   prove taken.top >= 0 and taken.bottom > 0
-  ratios.adding_keeps_order(start, ratios.whole(0), taken)
 }
 
 proof fn starts_are_in_order(rate: Int, changes: [TempoChange], i: Int, j: Int) {
@@ -364,7 +317,30 @@ proof fn starts_are_in_order(rate: Int, changes: [TempoChange], i: Int, j: Int) 
     spec last = start_time(rate, changes, j - 1)
     starts_are_in_order(rate, changes, i, j - 1)
     time_follows_start(last, rate, changes[j - 1], changes[j].position)
-    ratios.in_order(start_time(rate, changes, i), last, start_time(rate, changes, j))
+  }
+}
+
+// Time never goes back, even across a change.
+pub proof fn times_are_in_order(rate: Int, changes: [TempoChange], a: Fraction, b: Fraction) {
+  require are_good(rate, changes), exact(a).is_at_most(exact(b))
+  claim time_of(rate, changes, a).is_at_most(time_of(rate, changes, b))
+
+  spec i = change_at(changes, a)
+  spec j = change_at(changes, b)
+
+  start_is_bounded(rate, changes, i)
+  if i == j {
+    time_rises(start_time(rate, changes, i), rate, changes[i], a, b)
+  } else {
+    // The first is no later than the next change, and the second is no earlier than its own.
+    time_rises(start_time(rate, changes, i), rate, changes[i], a, changes[i + 1].position)
+    starts_are_in_order(rate, changes, i + 1, j)
+    time_follows_start(start_time(rate, changes, j), rate, changes[j], b)
+    ratios.in_order(
+      time_of(rate, changes, a),
+      start_time(rate, changes, i + 1),
+      start_time(rate, changes, j),
+    )
   }
 }
 
@@ -380,7 +356,6 @@ proof fn steps_in_halves(line: Line, tick: Int, grid: Int, halves: Int, rounding
     }
   } by {
     spec total = ratios.whole(product).minus(rest)
-    ratios.adding_to_halves(rest, 2 * product - halves, product)
     ratios.halves_give_the_same(total, halves, line.slope.rise, steps, rounding)
     prove total.times(1, line.slope.rise)
       == line.slope.position(line.offset.number, tick).times(grid, 1)
@@ -392,8 +367,6 @@ proof fn first_tick_stands_in(map: TempoMap, tick: Int, index: Int) {
   require 0 <= index < map.changes.size
   claim (map.first_ticks[index] <= tick)
     == start_time(map.rate, map.changes, index).is_at_most(ratios.whole(tick))
-
-  prove start_time(map.rate, map.changes, index).gives(map.first_ticks[index], :ceiling)
 }
 
 proof fn only_one_has_tick(map: TempoMap, tick: Int, started: Int) {
@@ -405,16 +378,10 @@ proof fn only_one_has_tick(map: TempoMap, tick: Int, started: Int) {
   claim change_at_tick(map.rate, map.changes, tick) == index
 
   spec last = change_at_tick(map.rate, map.changes, tick)
-  first_tick_stands_in(map, tick, index)
   prove range_list(0, map.changes.size)[index] == index
   if last > index {
     first_tick_stands_in(map, tick, started)
     starts_are_in_order(map.rate, map.changes, started, last)
-    ratios.in_order(
-      start_time(map.rate, map.changes, started),
-      start_time(map.rate, map.changes, last),
-      ratios.whole(tick),
-    )
   }
 }
 
@@ -428,7 +395,6 @@ proof fn line_runs(slope: Slope, offset: Ratio, from: Fraction, tick: Int, top: 
   claim slope.position(offset, tick).equals(sum)
 
   spec factor = bottom * from.denominator * from.denominator
-  prove factor > 0 and slope.position(offset, tick).bottom > 0
   prove sum.top == factor * slope.position(offset, tick).top
   prove sum.bottom == factor * slope.position(offset, tick).bottom
 }
@@ -452,8 +418,6 @@ proof fn line_leads_to_position(
   spec from_start = ratios.whole(tick).minus(start)
   spec notes = from_first.times(change.tempo.numerator, pace)
   line_runs(slope, offset, change.position, tick, pace, change.tempo.numerator)
-  prove from_first.equals(from_start)
-  ratios.scaling_equals(from_first, from_start, change.tempo.numerator, pace)
   ratios.adding_to_equals(
     notes,
     from_start.times(change.tempo.numerator, pace),
@@ -478,7 +442,6 @@ proof fn line_gives_steps(map: TempoMap, index: Int, tick: Int, grid: Int, round
       position.times(grid, 1).gives(steps, rounding)
     }
   } by {
-    prove is_line(line.slope, line.offset.number, map.rate, map.changes, index)
     line_leads_to_position(
       line.slope,
       line.offset.number,
@@ -487,7 +450,6 @@ proof fn line_gives_steps(map: TempoMap, index: Int, tick: Int, grid: Int, round
       map.changes[index],
       tick,
     )
-    ratios.scaling_equals(on_line, position, grid, 1)
     ratios.equals_give_the_same(on_line.times(grid, 1), position.times(grid, 1), steps, rounding)
   }
 }
