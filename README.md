@@ -46,8 +46,8 @@ sort with `hits.sort_with((a, b) => a.is_less_than(b))`.
 
 ## A timeline
 `rhythm/fraction/timeline` says which tick a position falls on, and where it is in its bar, through
-any changes of tempo and meter. Positions are fractions of a whole note, and position 0 is tick 0 and
-the start of bar 1.
+any changes of tempo and meter. Positions are fractions of a whole note, and position 0 is tick 0
+and the start of bar 1.
 
 ```stet
 import rhythm/fraction { Fraction }
@@ -94,8 +94,8 @@ A question only overflows if its own answer doesn't fit, and allocates nothing. 
     stet build demo/main.stet -o tmp/demo && tmp/demo
 
 It draws a bar of four rhythms, and shows where each ends with exact lengths and with rounded ones.
-Then it lists the samples of an accelerando that goes from 4/4 into 7/8. demo/rhythm.stet is the core
-of a sequencer, and is short enough to start from. In your copy, import `rhythm/fraction` and
+Then it lists the samples of an accelerando that goes from 4/4 into 7/8. demo/rhythm.stet is the
+core of a sequencer, and is short enough to start from. In your copy, import `rhythm/fraction` and
 `rhythm/fraction/subdividing`.
 
 Its `Rhythm.play` fails with `:overflow` if a length or a position doesn't fit, with
@@ -114,8 +114,8 @@ tables. An operation needs no loop, and takes about 10 ns, if a denominator is b
 twos are taken out, and the other numbers are modest too. Most tuplets are like that.
 
 test/changes.stet times timelines. One with 2,000 tempo changes is made in under 0.1 s, and gives
-five million ticks in about 0.6 s, or twice that in a random order. The time to make one grows as the
-square of the number of tempo changes, to about 1.5 s for 10,000 whose numbers are all long.
+five million ticks in about 0.6 s, or twice that in a random order. The time to make one grows as
+the square of the number of tempo changes, to about 1.5 s for 10,000 whose numbers are all long.
 
 ## What's proved
 These hold for every input, on the quick paths and the general ones, and for every entry of the
@@ -130,8 +130,8 @@ tables.
 - `to_ticks` rounds the exact product the way that's asked, in all seven ways, and overflows only if
   that rounded answer isn't an Int.
 - No operation panics, and the two loops that find a greatest common divisor always end.
-- Nothing allocates apart from printing. That's checked in this project's native build, and not
-  again in yours, or for JavaScript.
+- Nothing allocates apart from printing and making a timeline. That's checked in this project's
+  native build, and not again in yours, or for JavaScript.
 - If you divide a bar into any number of equal parts and add them to a position one by one, you end
   exactly a bar later, or are told of an overflow (proved.stet).
 
@@ -145,23 +145,38 @@ The demo's `Rhythm.play` is also proved to end exactly a bar later, however its 
 unless it fails. That covers the callbacks that this project gives it, so a copy of it is proved
 again in your project. subdividing.stet has the lemmas that it uses, which you can import.
 
+These hold for every timeline, and every question.
+- Making one is refused exactly when it breaks a limit above, and so is a grid or a place. Otherwise
+  making one only overflows if the barline where a meter starts isn't a Fraction.
+- A tick is the exact time, added up over every tempo before it, and rounded once the way that's
+  asked. In any one rounding, a later position never gets an earlier tick.
+- A tick's position is its exact one, rounded once to the grid the way that's asked.
+- A position's place is one that its bar has, and is exactly at that position. A place's position is
+  exact, so if a position has a place, that leads back to it.
+- A question only overflows if no Int, Fraction or Place could hold its answer.
+- No call panics, and each one ends.
+
 The proofs are of the source, and rely on the compiler and on what Stet's library claims of its own
-integer operations. If your program says `must not panic`, its first `stet prove` proves some of
-this again, which takes about half a minute.
+integer operations, and of its big integers, which making a timeline uses. If your program says
+`must not panic`, its first `stet prove` proves some of this again, which takes about half a minute.
 
 ## What's only tested
 - A fraction's text reads back as its two parts, and a Set keeps one of each value.
-- `to_ticks` rounds ties to even if you don't say how to round.
+- `to_ticks`, `tick_of` and `position_at` round ties to even if you don't say how to round.
 - The demo's hits fall where they're written, and it only overflows at a length or a position that
   doesn't fit.
 - Ordinary tuplets take the quick paths, and five million hits are placed within two seconds.
-- A caller that says `must not panic` can prove that, even with a copy of the demo's `Rhythm.play`
-  (test/caller.sh).
+- A timeline's refusal names the right fault and entry.
+- A timeline with 2,000 tempo changes is made within a second, and gives five million ticks within
+  two.
+- A caller that says `must not panic` can prove that, even with a timeline and a copy of the demo's
+  `Rhythm.play` (test/caller.sh).
 
 The arithmetic is also compared with school arithmetic on integers of any size (tests/model.tests),
 which shares nothing with the claims, and so would show a claim that said the wrong thing. The four
 operations are tried on every pair of 438 fractions at the limits of a word, on every pair of small
 ones, on pairs around the end of the tables, on nested tuplets, and on random pairs with large
-factors to cancel.
+factors to cancel. A timeline's four answers are compared in the same way with one that walks
+through every change (tests/slow_timeline.tests), at the limits and on random pieces.
 
 No rule is left to a check at run time.
