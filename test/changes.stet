@@ -2,6 +2,7 @@
 import fraction { Fraction }
 import random
 import timeline { MeterChange, TempoChange, Timeline }
+import unix
 
 const ticks_asked = 5_000_000
 const time_to_make = 1s  // These two are the owner's limits, for 2,000 tempo changes.
@@ -23,18 +24,23 @@ fn awkward(count: Int) -> List<TempoChange> {
   })
 }
 
-fn timed(what: Str, limit: Duration?, start: MonotonicTime) {
-  elapsed = Clock.monotonic() - start
+// This is CPU time, since other scripts run beside this one, and can keep it waiting for a core.
+fn time_used() -> Duration {
+  Duration.from_ms(unix.Process.read_clock(:thread) / 1_000_000)
+}
+
+fn timed(what: Str, limit: Duration?, start: Duration) {
+  elapsed = time_used() - start
   Console.print("{what} in {elapsed.ms()} ms")
   if limit is some(allowed) and elapsed > allowed { panic("that's longer than {allowed}") }
 }
 
 fn ask_for_ticks(name: Str, tempos: [TempoChange]) {
-  var start = Clock.monotonic()
+  var start = time_used()
   piece = Timeline(48_000, tempos, [MeterChange { bar: 1, beats: 4, unit: 4 }])
   timed("{name}: made", time_to_make, start)
 
-  start = Clock.monotonic()
+  start = time_used()
   var last = -1
   for i in 0..ticks_asked {
     tick = piece.tick_of(Fraction(i, 10_080))
@@ -54,7 +60,7 @@ fn use_the_longest() {
     unit: 1 + i % 16,
   })
 
-  start = Clock.monotonic()
+  start = time_used()
   piece = Timeline(1_000_000, tempos, meters)
   timed("the longest: made", none, start)
   for i, meter in meters {
