@@ -19,9 +19,15 @@ None.
 10. No input crashes a timeline, and it never reports an overflow for an answer that fits.
 11. Asking a timeline allocates nothing. One with 2,000 tempo changes is made within a second, and
     gives five million ticks in a second or two.
+12. A quantized position is on a line of its bar's grid, and no line is nearer to the position that
+    I gave. If two are as near, it's the later one, in a count-in too.
+13. A position that's already on a line, such as any barline, stays just where it is.
+14. On any one grid, a later position is never quantized to an earlier line.
 
 ## Other rules
 - If a timeline has several faults, I'm told of the first: the rate's, then the tempo changes' in
   order, then the meter changes'. A barline's overflow is only reported if there's no other.
 - A place that has a bad beat and a bad part is refused for its beat. Either is reported ahead of an
   overflow.
+- If the nearest line isn't a Fraction, quantizing reports an overflow, and never gives a further
+  line that is one. A position can be quantized even if its place or its barline doesn't fit.
