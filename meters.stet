@@ -4,6 +4,7 @@ part proofs/meters
 import ./divisors
 import ./fraction { Fraction }
 import ./refusals { MeterFault, Refusal }
+import ./tempos { Grid }
 
 const max_changes = 10_000
 const last_bar = 1_000_000
@@ -156,13 +157,18 @@ fn barline_after(start: Fraction, beats: Int, unit: Int) -> Fraction fails fract
   start.add(length)
 }
 
+// Returns the index of the meter that holds at a position.
+fn MeterMap.meter_at(self, position: Fraction) -> Int {
+  max(@barlines.partition_point(barline => not position.is_less_than(barline)) - 1, 0)
+}
+
 pub fn MeterMap.place_of(self, position: Fraction) -> Place fails fraction.Error {
   claim if succeeds { @is_at(result, position) }
   claim if fails {
     fails :overflow and every place: Place { not @is_at(place, position) }
   }
 
-  index = max(@barlines.partition_point(barline => not position.is_less_than(barline)) - 1, 0)
+  index = @meter_at(position)
   meter = @changes[index]
   proof places_are_in_meter(self, position, index)
   (gone, part) = beats_since(@barlines[index], position, meter.unit)
@@ -275,4 +281,35 @@ fn from_beats(whole: i128, rest: Fraction, unit: Int) -> Fraction fails fraction
   share = Fraction.from_wide(top, unit)
   proof dividing_beats(whole, rest, unit, share)
   share.div(Fraction.whole(rest.denominator))
+}
+
+// This counts in grains from the meter's barline. A beat is `grid` grains and a step is `unit`, so
+// every line is at a whole grain and every tie at a whole half. It doesn't use the position's place
+// or its bar's barline, which may not fit when the answer does.
+pub fn MeterMap.quantize(self, position: Fraction, grid: Grid) -> Fraction fails fraction.Error {
+  index = @meter_at(position)
+  meter = @changes[index]
+  bar_length = meter.beats * grid
+  halves = floor_of_gap(@barlines[index], position, 2 * meter.unit * grid)
+  bars = halves.floor_div(2 * bar_length)
+  line = nearest_line(Int(halves.floor_mod(2 * bar_length)), meter.unit, bar_length)
+  part = Fraction(line % grid, grid)
+  after_beats(@barlines[index], bars * meter.beats + line / grid, part, meter.unit)
+}
+
+// Returns (end - start) * scale, rounded down.
+fn floor_of_gap(start: Fraction, end: Fraction, scale: Int) -> i128 {
+  from = i128(start.numerator) * scale
+  to = i128(end.numerator) * scale
+  borrows = to.floor_mod(end.denominator) * start.denominator
+    < from.floor_mod(start.denominator) * end.denominator
+  to.floor_div(end.denominator) - from.floor_div(start.denominator) - Int(borrows)
+}
+
+// Returns the line, in grains, for a position that's so many whole half grains into its bar. That
+// may be the next barline, where the bar's last step ends.
+fn nearest_line(halves: Int, step: Int, bar_length: Int) -> Int {
+  earlier = halves / (2 * step) * step
+  later = min(earlier + step, bar_length)
+  if halves < earlier + later { earlier } else { later }
 }

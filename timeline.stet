@@ -125,6 +125,16 @@ pub fn Timeline.position_of(self, place: Place) -> Fraction fails Refusal | frac
   @meter_map.position_of(place)
 }
 
+// Returns the nearest line of a grid that starts afresh at every barline, and has that many steps
+// to the whole note. A bar's last step may be short, and a tie goes to the later line.
+pub fn Timeline.quantize(self, position: Fraction, grid: Int) -> Fraction
+    fails Refusal | fraction.Error {
+  claim never allocates
+
+  steps_per_note = Grid.of(grid) else fail Refusal.grid_out_of_range
+  @meter_map.quantize(position, steps_per_note)
+}
+
 // A later position never gets an earlier tick.
 pub proof fn ticks_are_in_order(piece: Timeline, a: Fraction, b: Fraction, rounding: Round) {
   require a.is_less_than(b)

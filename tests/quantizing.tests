@@ -1,0 +1,99 @@
+import fraction { Fraction }
+import timeline { MeterChange, Refusal, Timeline }
+import ./pieces { meter, over, steady }
+
+const most = Int.max_value()
+const least = Int.min_value()
+const finest = 1_000_000_000
+
+// These bars start at 0, 7/8, 23/8 and 101/24.
+fn odd_meters() -> List<MeterChange> {
+  [meter(1, 7, 8), meter(2, 4, 4), meter(4, 4, 3), meter(5, 4, 4)]
+}
+
+fn with_meters(meters: [MeterChange]) -> Timeline { Timeline(48_000, steady(), meters) }
+
+fn quantized(position: Fraction, grid: Int) -> Fraction {
+  with_meters(odd_meters()).quantize(position, grid)
+}
+
+test "the grid starts afresh after an odd bar" {
+  expect quantized(over(0, 1), 12) == over(0, 1)
+  expect quantized(over(7, 8), 12) == over(7, 8)
+  expect quantized(over(1, 10), 12) == over(1, 12)
+  expect quantized(over(9, 10), 12) == over(7, 8)
+  expect quantized(over(19, 20), 12) == over(23, 24)
+  expect quantized(over(1, 1), 12) == over(25, 24)
+}
+
+test "a bar's last step may be short" {
+  expect quantized(over(4, 5), 4) == over(3, 4)
+  expect quantized(over(5, 6), 4) == over(7, 8)
+  expect quantized(over(1, 8), 4) == over(1, 4)
+  expect quantized(over(13, 16), 4) == over(7, 8)
+}
+
+test "a barline needn't be a whole number of steps from 0" {
+  expect quantized(over(3, 1), 16) == over(3, 1)
+  expect quantized(over(25, 6), 16) == over(67, 16)
+  expect quantized(over(21, 5), 16) == over(101, 24)
+  expect quantized(over(17, 4), 16) == over(205, 48)
+}
+
+test "a bar may be shorter than a step" {
+  expect quantized(over(2, 5), 1) == over(0, 1)
+  expect quantized(over(7, 16), 1) == over(7, 8)
+  expect quantized(over(4, 1), 1) == over(31, 8)
+  expect quantized(over(41, 10), 1) == over(101, 24)
+}
+
+test "a count-in's bars have their own grids, and their ties go to the later line" {
+  expect quantized(over(-1, 1), 4) == over(-1, 1)
+  expect quantized(over(-9, 10), 4) == over(-7, 8)
+  expect quantized(over(-1, 10), 4) == over(-1, 8)
+  expect quantized(over(-1, 4), 4) == over(-1, 8)
+  expect quantized(over(-1, 16), 4) == over(0, 1)
+}
+
+test "a recorded hit is quantized in its bar, and a tick's position keeps its grid from 0" {
+  piece = with_meters(odd_meters())
+  recorded = piece.position_at(92_500, 3840)
+  expect recorded == over(185, 192)
+  expect piece.quantize(recorded, 12) == over(23, 24)
+  expect piece.tick_of(over(23, 24)) == 92_000
+  expect piece.position_at(92_500, 12) == over(1, 1)
+}
+
+test "a grid has 1 to 1,000,000,000 steps" {
+  expect quantized(over(1, 3), finest) == over(333_333_333, finest)
+  expect quantized(over(1, 3), each(0, -4, finest + 1, least, most)) fails Refusal.grid_out_of_range
+}
+
+test "the tempo and the rate make no difference" {
+  piece = Timeline(each(1, 1_000_000), pieces.extreme_tempos(), odd_meters())
+  expect piece.quantize(over(19, 20), 12) == over(23, 24)
+}
+
+test "a position just short of a tie goes to the earlier line" {
+  expect quantized(over(most - 1, most), 12) == over(23, 24)
+  expect quantized(over(-(1 << 60) - 1, 1 << 62), 4) == over(-3, 8)
+}
+
+test "a position is quantized although its bar's number doesn't fit" {
+  piece = with_meters([meter(1, 1, 1000)])
+  position = over(each(least, most), 1)
+  expect piece.place_of(position) fails :overflow
+  expect piece.quantize(position, 12) == position
+}
+
+test "a position is quantized although its part of a beat doesn't fit" {
+  piece = with_meters([meter(1, 1, 3), meter(2, 4, 4)])
+  expect piece.place_of(over(most - 1, most)) fails :overflow
+  expect piece.quantize(over(most - 1, most), 12) == over(1, 1)
+}
+
+test "a line can fit although its barline doesn't, and one that doesn't is an overflow" {
+  piece = with_meters([meter(1, 1, 2), meter(2, 4, 4)])
+  expect piece.quantize(over(most, 1), 2) == over(most, 1)
+  expect piece.quantize(over(most, 1), 1) fails :overflow
+}
