@@ -49,6 +49,12 @@ pub fn extreme_tempos() -> List<TempoChange> {
   ]
 }
 
+// The last meter starts at a barline whose denominator nearly fills a word.
+pub fn prime_meters() -> List<MeterChange> {
+  units = [997, 991, 983, 977, 971, 967, 1000]
+  List.filled_by(units.size, i => meter(i + 1, 1, units[i]))
+}
+
 pub fn random_rate(edit rng: random.Rng) -> Int {
   [1, 60, 44_100, 1_000_000, 1 + rng.below(1_000_000)][rng.below(5)]
 }
@@ -73,4 +79,16 @@ pub fn random_tempos(edit rng: random.Rng) -> List<TempoChange> {
   }
 
   tempos
+}
+
+pub fn random_meters(edit rng: random.Rng) -> List<MeterChange> {
+  limit = [4, 16, 1000][rng.below(3)]
+  gap = [1, 5, 100_000][rng.below(3)]
+  var meters = List<MeterChange>(), bar = 1
+  for _ in 0..=rng.below(10) {
+    meters.push(meter(bar, 1 + rng.below(limit), 1 + rng.below(limit)))
+    bar += 1 + rng.below(gap)
+  }
+
+  meters
 }

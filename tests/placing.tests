@@ -2,7 +2,7 @@ import fraction { Fraction }
 import random
 import timeline { MeterChange, Place, Refusal, Timeline }
 import ./model
-import ./pieces { meter, over, steady }
+import ./pieces { meter, over, prime_meters, random_meters, steady }
 import ./samples
 import ./slow_timeline
 
@@ -81,12 +81,6 @@ fn expect_true_position(piece: Timeline, meters: [MeterChange], written: Place) 
   expect found == slow_timeline.position_of(meters, written)
 }
 
-// The last meter starts at a barline whose denominator nearly fills a word.
-fn prime_meters() -> List<MeterChange> {
-  units = [997, 991, 983, 977, 971, 967, 1000]
-  List.filled_by(units.size, i => meter(i + 1, 1, units[i]))
-}
-
 test "places agree with the model at the edges" {
   meters = each(mixed_meters(), prime_meters(), [meter(1, 1000, 1)], [meter(1, 1, 1000)])
   piece = with_meters(meters)
@@ -97,18 +91,6 @@ test "places agree with the model at the edges" {
       expect_true_position(piece, meters, Place { bar, beat: 1, part: a })
     }
   }
-}
-
-fn random_meters(edit rng: random.Rng) -> List<MeterChange> {
-  limit = [4, 16, 1000][rng.below(3)]
-  gap = [1, 5, 100_000][rng.below(3)]
-  var meters = List<MeterChange>(), bar = 1
-  for _ in 0..=rng.below(10) {
-    meters.push(meter(bar, 1 + rng.below(limit), 1 + rng.below(limit)))
-    bar += 1 + rng.below(gap)
-  }
-
-  meters
 }
 
 test "barlines and places agree with the model on random meters" (seed: Int) {

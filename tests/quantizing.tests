@@ -1,6 +1,10 @@
 import fraction { Fraction }
+import random
 import timeline { MeterChange, Refusal, Timeline }
-import ./pieces { meter, over, steady }
+import ./model
+import ./pieces { meter, over, prime_meters, random_meters, steady }
+import ./samples
+import ./slow_timeline
 
 const most = Int.max_value()
 const least = Int.min_value()
@@ -96,4 +100,46 @@ test "a line can fit although its barline doesn't, and one that doesn't is an ov
   piece = with_meters([meter(1, 1, 2), meter(2, 4, 4)])
   expect piece.quantize(over(most, 1), 2) == over(most, 1)
   expect piece.quantize(over(most, 1), 1) fails :overflow
+}
+
+fn expect_true_line(piece: Timeline, meters: [MeterChange], position: Fraction, grid: Int) {
+  found = model.outcome(() => piece.quantize(position, grid) catch Refusal(why) { panic("{why}") })
+  expect found == slow_timeline.quantize(meters, position, grid)
+  if found is :exact(top, bottom) {
+    expect piece.quantize(over(top, bottom), grid) == over(top, bottom)
+  }
+}
+
+// Each line and tie of these grids is at a 96th, so this tries them all, and both sides of each.
+test "lines agree with the model, and are in order, from the count-in to the last meter" {
+  grid = each(1, 2, 3, 4, 12, 16)
+  piece = with_meters(odd_meters())
+  for i in -2 * 192..6 * 192 {
+    expect_true_line(piece, odd_meters(), over(i, 192), grid)
+    line = piece.quantize(over(i, 192), grid)
+    expect not piece.quantize(over(i + 1, 192), grid).is_less_than(line)
+  }
+}
+
+test "lines agree with the model at the edges" {
+  meters = each(odd_meters(), prime_meters(), [meter(1, 1000, 1)], [meter(1, 1, 1000)])
+  grid = each(1, 12, finest - 1, finest)
+  piece = with_meters(meters)
+  for position in samples.edge_fractions() { expect_true_line(piece, meters, position, grid) }
+}
+
+test "lines agree with the model on random meters, and barlines stay" (seed: Int) {
+  var rng = random.new(seed)
+  meters = random_meters(edit rng)
+  piece = with_meters(meters) catch :overflow { return }  // placing.tests checks when that is.
+  grids = [1 + rng.below(4), 1 + rng.below(48), 1 + rng.below(finest)]
+  for change in meters {
+    barline = piece.position_of(timeline.Place { bar: change.bar, beat: 1, part: fraction.zero })
+    for grid in grids {
+      expect piece.quantize(barline, grid) == barline
+      expect_true_line(piece, meters, over(barline.numerator - 1, barline.denominator), grid)
+    }
+  }
+
+  samples.each_random_pair(seed, (a, _) => expect_true_line(piece, meters, a, grids[rng.below(3)]))
 }

@@ -82,10 +82,14 @@ pub fn bar_start(meters: [MeterChange], bar: Int) -> (Ratio, MeterChange) {
   (position.plus(ratio(bar).minus(ratio(meter.bar)).times(meter.beats, meter.unit)), meter)
 }
 
+fn meter_at(meters: [MeterChange], position: Fraction) -> MeterChange {
+  meters.last_where(each => not exact(position).is_below(bar_start(meters, each.bar).0))
+    else meters[0]
+}
+
 // Returns the bar, the beat and the part, or none if one of them doesn't fit.
 pub fn place_of(meters: [MeterChange], position: Fraction) -> (Int, Int, Outcome)? {
-  meter = meters.last_where(each => not exact(position).is_below(bar_start(meters, each.bar).0))
-    else meters[0]
+  meter = meter_at(meters, position)
   bars = exact(position).minus(bar_start(meters, meter.bar).0).times(meter.unit, meter.beats)
   bar = try bars.rounded(:floor).add_int(meter.bar).to_int()
   beats = exact(position).minus(bar_start(meters, bar).0).times(meter.unit)
@@ -97,4 +101,28 @@ pub fn place_of(meters: [MeterChange], position: Fraction) -> (Int, Int, Outcome
 pub fn position_of(meters: [MeterChange], place: Place) -> Outcome {
   (start, meter) = bar_start(meters, place.bar)
   start.plus(ratio(place.beat - 1).plus(exact(place.part)).times(1, meter.unit)).reduced()
+}
+
+fn Ratio.distance(self, other: Ratio) -> Ratio {
+  if @is_below(other) { other.minus(self) } else { @minus(other) }
+}
+
+// Measures how far the position is from the next barline and from its bar's lines around it, and
+// returns the nearest. It goes backward, so that a tie is left with the later line.
+pub fn quantize(meters: [MeterChange], position: Fraction, grid: Int) -> Outcome {
+  hit = exact(position)
+  meter = meter_at(meters, position)
+  first = bar_start(meters, meter.bar).0
+  bars = whole(hit.minus(first).times(meter.unit, meter.beats).rounded(:floor))
+  barline = first.plus(bars.times(meter.beats, meter.unit))
+  end = barline.plus(ratio(meter.beats, meter.unit))
+  steps = hit.minus(barline).times(grid).rounded(:floor).to_int() else panic("a bar isn't so long")
+
+  var nearest = end
+  for step in reverse max(steps - 1, 0)..steps + 3 {
+    line = barline.plus(ratio(step, grid))
+    if line.is_below(end) and hit.distance(line).is_below(hit.distance(nearest)) { nearest = line }
+  }
+
+  nearest.reduced()
 }
