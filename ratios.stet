@@ -27,6 +27,19 @@ pub spec fn Ratio.is_at_most(self, other: Ratio) -> Bool {
   @bottom > 0 and other.bottom > 0 and @top * other.bottom <= other.top * @bottom
 }
 
+spec fn Ratio.distance(self, other: Ratio) -> Ratio {
+  gap = @minus(other)
+  Ratio { top: max(gap.top, -gap.top), bottom: gap.bottom }
+}
+
+// The other is no nearer to the target, and if it's as near, it's no later.
+pub spec fn Ratio.wins_over(self, other: Ratio, target: Ratio) -> Bool {
+  opaque
+
+  @distance(target).is_at_most(other.distance(target))
+    and if @distance(target).equals(other.distance(target)) { other.is_at_most(self) }
+}
+
 pub spec fn Ratio.gives(self, n: Int, rounding: Round) -> Bool {
   opaque
 
@@ -137,4 +150,71 @@ pub proof fn dividing_halves(x: Ratio, halves: Int, divisor: Int, quotient: Int)
 pub proof fn adding_to_halves(x: Ratio, halves: Int, n: Int) {
   require x.is_halves(halves)
   claim whole(n).plus(x).is_halves(2 * n + halves) and whole(n).minus(x).is_halves(2 * n - halves)
+}
+
+// Over one denominator, distances can be compared by their numerators alone.
+pub proof fn winning_over_one_bottom(a: Ratio, b: Ratio, target: Ratio, scale: Int) {
+  spec x = a.top * b.bottom * target.bottom * scale
+  spec y = b.top * a.bottom * target.bottom * scale
+  spec z = target.top * a.bottom * b.bottom * scale
+
+  require a.bottom > 0, b.bottom > 0, target.bottom > 0, scale > 0
+
+  claim a.is_at_most(b) == (x <= y) and b.is_at_most(a) == (y <= x)
+  claim a.is_at_most(target) == (x <= z) and target.is_at_most(a) == (z <= x)
+  claim b.is_at_most(target) == (y <= z) and target.is_at_most(b) == (z <= y)
+  claim a.wins_over(b, target) == (x == y or (y < x) == (x + y <= 2 * z))
+
+  spec a_far = a.distance(target).top * b.distance(target).bottom
+  spec b_far = b.distance(target).top * a.distance(target).bottom
+  scaling_a_size(a.minus(target).top, b.bottom * scale, x - z)
+  scaling_a_size(b.minus(target).top, a.bottom * scale, y - z)
+  prove a_far * scale == max(x - z, z - x) * target.bottom
+  prove b_far * scale == max(y - z, z - y) * target.bottom
+  same_order(a_far, b_far, scale, max(x - z, z - x), max(y - z, z - y), target.bottom)
+}
+
+proof fn scaling_a_size(n: Int, factor: Int, scaled: Int) {
+  require factor > 0, n * factor == scaled
+  claim max(n, -n) * factor == max(scaled, -scaled)
+}
+
+proof fn same_order(a: Int, b: Int, i: Int, x: Int, y: Int, j: Int) {
+  require i > 0, j > 0, a * i == x * j, b * i == y * j
+  claim (a <= b) == (x <= y) and (a == b) == (x == y)
+}
+
+pub proof fn equals_win_alike(a: Ratio, b: Ratio, other: Ratio, target: Ratio) {
+  require a.equals(b), other.bottom > 0, target.bottom > 0
+  claim a.wins_over(other, target) == b.wins_over(other, target)
+  claim other.wins_over(a, target) == other.wins_over(b, target)
+
+  winning_over_one_bottom(a, other, target, b.bottom)
+  winning_over_one_bottom(b, other, target, a.bottom)
+  winning_over_one_bottom(other, a, target, b.bottom)
+  winning_over_one_bottom(other, b, target, a.bottom)
+}
+
+pub proof fn winners_are_in_order(a: Ratio, b: Ratio, a_target: Ratio, b_target: Ratio) {
+  require a.bottom > 0, b.bottom > 0, a_target.is_at_most(b_target)
+  require a.wins_over(b, a_target), b.wins_over(a, b_target)
+  claim a.is_at_most(b)
+
+  winning_over_one_bottom(a, b, a_target, b_target.bottom)
+  winning_over_one_bottom(b, a, b_target, a_target.bottom)
+  prove (a_target.top * b_target.bottom) * (a.bottom * b.bottom)
+    <= (b_target.top * a_target.bottom) * (a.bottom * b.bottom)
+}
+
+// Of two neighbors around the target, the winner also wins over anything that isn't between them.
+pub proof fn winner_of_neighbors(low: Ratio, high: Ratio, other: Ratio, target: Ratio) {
+  require low.is_at_most(target), target.is_at_most(high)
+  require other.is_at_most(low) or high.is_at_most(other)
+  claim if low.wins_over(high, target) { low.wins_over(other, target) }
+  claim if high.wins_over(low, target) { high.wins_over(other, target) }
+
+  winning_over_one_bottom(low, high, target, other.bottom)
+  winning_over_one_bottom(high, low, target, other.bottom)
+  winning_over_one_bottom(low, other, target, high.bottom)
+  winning_over_one_bottom(high, other, target, low.bottom)
 }

@@ -31,6 +31,12 @@ pub spec fn Timeline.is_at(self, place: Place, position: Fraction) -> Bool {
   @meter_map.is_at(place, position)
 }
 
+// It's a line of its bar's grid, no line is nearer to the position, and none that's as near is
+// later.
+pub spec fn Timeline.is_nearest(self, line: Fraction, position: Fraction, grid: Int) -> Bool {
+  @meter_map.is_nearest(ratios.exact(line), position, grid)
+}
+
 // `rate` is in ticks a second. This overflows if the barline where a meter starts isn't a Fraction.
 pub fn Timeline.new(
   rate: Int,
@@ -129,7 +135,15 @@ pub fn Timeline.position_of(self, place: Place) -> Fraction fails Refusal | frac
 // to the whole note. A bar's last step may be short, and a tie goes to the later line.
 pub fn Timeline.quantize(self, position: Fraction, grid: Int) -> Fraction
     fails Refusal | fraction.Error {
+  spec is_good = 1 <= grid <= 1_000_000_000
+
   claim never allocates
+  claim terminates
+  claim (fails Refusal) == not is_good
+  claim if succeeds { @is_nearest(result, position, grid) }
+  claim if fails and is_good {
+    fails :overflow and every line: Fraction { not @is_nearest(line, position, grid) }
+  }
 
   steps_per_note = Grid.of(grid) else fail Refusal.grid_out_of_range
   @meter_map.quantize(position, steps_per_note)

@@ -36,7 +36,7 @@ fn main() {
   n = Random.below(1 << 62) - 500
   piece = Timeline(n, [TempoChange { position: a, tempo: b }], [MeterChange { bar: n, beats: n, unit: n }])
   Console.print("{piece.tick_of(a)} {piece.position_at(n, n)} {piece.place_of(a).bar}")
-  Console.print("{piece.position_of(Place { bar: n, beat: n, part: b })}")
+  Console.print("{piece.position_of(Place { bar: n, beat: n, part: b })} {piece.quantize(a, n)}")
 }
 STET
 stet prove
