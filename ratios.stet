@@ -184,6 +184,13 @@ proof fn same_order(a: Int, b: Int, i: Int, x: Int, y: Int, j: Int) {
   claim (a <= b) == (x <= y) and (a == b) == (x == y)
 }
 
+pub proof fn target_wins(target: Ratio, other: Ratio) {
+  require target.bottom > 0, other.bottom > 0
+  claim target.wins_over(other, target)
+
+  winning_over_one_bottom(target, other, target, 1)
+}
+
 pub proof fn equals_win_alike(a: Ratio, b: Ratio, other: Ratio, target: Ratio) {
   require a.equals(b), other.bottom > 0, target.bottom > 0
   claim a.wins_over(other, target) == b.wins_over(other, target)

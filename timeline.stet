@@ -31,6 +31,11 @@ pub spec fn Timeline.is_at(self, place: Place, position: Fraction) -> Bool {
   @meter_map.is_at(place, position)
 }
 
+// The position is a barline, or a whole number of steps after one and still inside that bar.
+pub spec fn Timeline.is_line(self, position: Fraction, grid: Int) -> Bool {
+  @meter_map.is_line(ratios.exact(position), grid)
+}
+
 // It's a line of its bar's grid, no line is nearer to the position, and none that's as near is
 // later.
 pub spec fn Timeline.is_nearest(self, line: Fraction, position: Fraction, grid: Int) -> Bool {
@@ -179,5 +184,41 @@ pub proof fn place_leads_back(piece: Timeline, position: Fraction) {
     }
   } by {
     meters.place_has_one_position(piece.meter_map, place, back, position)
+  }
+}
+
+// A position that's already on a line stays just where it is.
+pub proof fn lines_stay(piece: Timeline, position: Fraction, grid: Int) {
+  require 1 <= grid <= 1_000_000_000, piece.is_line(position, grid)
+  claim piece.quantize(position, grid) == position
+
+  meters.line_is_its_own_nearest(piece.meter_map, position, grid)
+}
+
+// So does the start of any bar, as `place_of` and `position_of` find it.
+pub proof fn barlines_stay(piece: Timeline, bar: Int, position: Fraction, grid: Int) {
+  require 1 <= grid <= 1_000_000_000
+  require piece.is_at(Place { bar, beat: 1, part: fraction.zero }, position)
+  claim piece.quantize(position, grid) == position
+
+  meters.barline_is_a_line(piece.meter_map, bar, position, grid)
+  lines_stay(piece, position, grid)
+}
+
+// On any one grid, a later position is never quantized to an earlier line.
+pub proof fn lines_are_in_order(piece: Timeline, a: Fraction, b: Fraction, grid: Int) {
+  require a.is_less_than(b)
+  claim if piece.quantize(a, grid) returns first and piece.quantize(b, grid) returns second {
+    not second.is_less_than(first)
+  }
+
+  prove every x: Fraction {
+    every y: Fraction {
+      if piece.is_nearest(x, a, grid) and piece.is_nearest(y, b, grid) {
+        ratios.exact(x).is_at_most(ratios.exact(y))
+      }
+    }
+  } by {
+    meters.nearest_lines_are_in_order(piece.meter_map, a, b, ratios.exact(x), ratios.exact(y), grid)
   }
 }

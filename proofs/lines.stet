@@ -496,3 +496,39 @@ proof fn grains_make_beats(
     }
   }
 }
+
+pub proof fn line_is_its_own_nearest(map: MeterMap, position: Fraction, grid: Int) {
+  require grid > 0, map.is_line(exact(position), grid)
+  claim map.is_nearest(exact(position), position, grid)
+  claim every line: Fraction {
+    if map.is_nearest(exact(line), position, grid) { line == position }
+  } by {
+    nearest_lines_are_in_order(map, position, position, exact(line), exact(position), grid)
+    nearest_lines_are_in_order(map, position, position, exact(position), exact(line), grid)
+    fraction.equal_values_look_identical(line, position)
+  }
+
+  prove every bar: i128 {
+    every steps: Int {
+      if map.has_step(bar, steps, grid) {
+        exact(position).wins_over(map.line(bar, steps, grid), exact(position))
+      }
+    }
+  } by {
+    line_in_grains(map, bar, steps, grid)
+    ratios.target_wins(exact(position), map.line(bar, steps, grid))
+  }
+}
+
+pub proof fn barline_is_a_line(map: MeterMap, bar: Int, position: Fraction, grid: Int) {
+  require 0 < grid < 1 << 30, Int.min_value() <= bar <= Int.max_value()
+  require map.is_at(Place { bar, beat: 1, part: fraction.zero }, position)
+  claim map.is_line(exact(position), grid)
+
+  spec index = meter_of(map.changes, bar)
+  spec meter = map.changes[index]
+  spec whole = beats_before(meter, bar)
+  same_in_beats(position, map.barlines[index], whole, fraction.zero, meter.unit, whole * grid, grid)
+  line_in_grains(map, bar, 0, grid)
+  is_line_at(map, exact(position), bar, 0, grid)
+}
