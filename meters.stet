@@ -159,6 +159,13 @@ pub spec fn MeterMap.is_nearest(self, line: Ratio, position: Fraction, grid: Int
   }
 }
 
+pub spec fn is_within_half_a_step(a: Fraction, b: Fraction, grid: Int) -> Bool {
+  opaque
+
+  gap = exact(a).minus(exact(b))
+  -gap.bottom <= 2 * grid * gap.top <= gap.bottom
+}
+
 pub fn MeterMap.new(changes: [MeterChange]) -> MeterMap fails fraction.Error {
   proved require are_good(changes)
   claim if succeeds { result.changes == changes }
@@ -330,6 +337,7 @@ fn from_beats(whole: i128, rest: Fraction, unit: Int) -> Fraction fails fraction
 // or its bar's barline, which may not fit when the answer does.
 pub fn MeterMap.quantize(self, position: Fraction, grid: Grid) -> Fraction fails fraction.Error {
   claim if succeeds { @is_nearest(exact(result), position, grid) }
+  claim if succeeds { is_within_half_a_step(result, position, grid) }
   claim if fails {
     fails :overflow and every line: Fraction { not @is_nearest(exact(line), position, grid) }
   }
@@ -352,6 +360,16 @@ pub fn MeterMap.quantize(self, position: Fraction, grid: Grid) -> Fraction fails
   )
   part = Fraction(line % grid, grid)
   proof grains_make_beats(self, position, grid, index, bars, line, part)
+  proof line_is_close(
+    @barlines[index],
+    position,
+    meter.unit,
+    grid,
+    halves,
+    bars * bar_length + line,
+    bars * meter.beats + line / grid,
+    part,
+  )
   after_beats(@barlines[index], bars * meter.beats + line / grid, part, meter.unit)
 }
 
@@ -381,7 +399,7 @@ fn floor_of_gap(start: Fraction, end: Fraction, scale: Int) -> i128 {
 // may be the next barline, where the bar's last step ends.
 fn nearest_line(halves: Int, step: Int, bar_length: Int) -> Int {
   proved require 1 <= step <= 1000, 0 <= halves < 2 * bar_length, bar_length < 1 << 40
-  claim 0 <= result <= bar_length
+  claim 0 <= result <= bar_length and -step <= halves - 2 * result < step
 
   earlier = halves / (2 * step) * step
   later = min(earlier + step, bar_length)

@@ -146,6 +146,9 @@ pub fn Timeline.quantize(self, position: Fraction, grid: Int) -> Fraction
   claim terminates
   claim (fails Refusal) == not is_good
   claim if succeeds { @is_nearest(result, position, grid) }
+
+  // However the bars fall, a hit never moves by more than half a step.
+  claim if succeeds { meters.is_within_half_a_step(result, position, grid) }
   claim if fails and is_good {
     fails :overflow and every line: Fraction { not @is_nearest(line, position, grid) }
   }

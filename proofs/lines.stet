@@ -532,3 +532,60 @@ pub proof fn barline_is_a_line(map: MeterMap, bar: Int, position: Fraction, grid
   line_in_grains(map, bar, 0, grid)
   is_line_at(map, exact(position), bar, 0, grid)
 }
+
+// Half a step is `unit` half grains.
+proof fn line_is_close(
+  barline: Fraction,
+  position: Fraction,
+  unit: Int,
+  grid: Int,
+  halves: Int,
+  grains: Int,
+  whole: Int,
+  part: Fraction,
+) {
+  require unit > 0, grid > 0, is_floor_of_gap(halves, barline, position, 2 * unit * grid)
+  require -unit <= halves - 2 * grains < unit, is_mixed(whole, part, grains, grid)
+  claim every answer: Fraction {
+    if is_beats_after(answer, barline, whole, part, unit) {
+      is_within_half_a_step(answer, position, grid)
+    }
+  } by {
+    same_in_beats(answer, barline, whole, part, unit, grains, grid)
+    grain_is_close(barline, position, answer, unit, grid, halves, grains)
+  }
+}
+
+proof fn grain_is_close(
+  barline: Fraction,
+  position: Fraction,
+  answer: Fraction,
+  unit: Int,
+  grid: Int,
+  halves: Int,
+  grains: Int,
+) {
+  require unit > 0, grid > 0, is_floor_of_gap(halves, barline, position, 2 * unit * grid)
+  require -unit <= halves - 2 * grains < unit,
+    after(barline, grains, unit * grid).equals(exact(answer))
+  claim is_within_half_a_step(answer, position, grid)
+
+  spec gap = exact(position).minus(exact(barline)).times(2 * unit * grid, 1)
+  spec moved = exact(answer).minus(exact(position))
+  spec excess = 2 * grains * gap.bottom - gap.top
+  halves_give_side(barline, position, unit * grid, halves, 2 * grains - unit)
+  halves_give_side(barline, position, unit * grid, halves, 2 * grains + unit)
+  prove 2 * grid * moved.top * (unit * barline.denominator) == excess * answer.denominator
+  bounds_scale(
+    2 * grid * moved.top,
+    unit * barline.denominator,
+    excess,
+    answer.denominator,
+    position.denominator,
+  )
+}
+
+proof fn bounds_scale(a: Int, i: Int, b: Int, j: Int, limit: Int) {
+  require i > 0, j > 0, a * i == b * j, -limit * i <= b <= limit * i
+  claim -limit * j <= a <= limit * j
+}
