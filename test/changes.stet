@@ -5,6 +5,7 @@ import timeline { MeterChange, TempoChange, Timeline }
 import unix
 
 const ticks_asked = 5_000_000
+const hits_quantized = 1_000_000
 const time_to_make = 1s  // These two are the owner's limits, for 2,000 tempo changes.
 const time_to_ask = 2s
 
@@ -68,7 +69,26 @@ fn use_the_longest() {
     if piece.position_at(piece.tick_of(beat), 960) != beat { panic("{beat} was lost") }
     barline = timeline.Place { bar: meter.bar, beat: 1, part: fraction.zero }
     if piece.place_of(piece.position_of(barline)) != barline { panic("bar {meter.bar} was lost") }
+    start_of_bar = piece.position_of(barline)
+    if piece.quantize(start_of_bar, 1_000_000_000) != start_of_bar {
+      panic("bar {meter.bar} moved")
+    }
   }
+
+  quantize_hits(piece)
+}
+
+// The hits are spread over all of the longest timeline's meters. The owner set no time for this.
+fn quantize_hits(piece: Timeline) {
+  start = time_used()
+  var last = fraction.zero
+  for i in 0..hits_quantized {
+    line = piece.quantize(Fraction(i * 420_001, 3840), 12)
+    if line.is_less_than(last) { panic("hit {i} went to {line}, after one at {last}") }
+    last = line
+  }
+
+  timed("the longest: {hits_quantized.with_commas()} hits quantized", none, start)
 }
 
 fn main() {
