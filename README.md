@@ -74,7 +74,8 @@ fn main() {
 |-|-|-|
 | `Timeline(rate, tempos, meters)` | A timeline | A `Refusal`, or `:overflow` if the barline where a meter starts isn't a Fraction |
 | `t.tick_of(position, rounding)` | Its exact time, rounded once as `to_ticks` does | `:overflow` |
-| `t.position_at(tick, grid, rounding)` | Its exact position, rounded once to `grid` steps to the whole note | `:grid_out_of_range`, `:overflow` |
+| `t.position_at(tick, grid, rounding)` | Its exact position, rounded once to `grid` steps to the whole note, counted from 0 | `:grid_out_of_range`, `:overflow` |
+| `t.quantize(position, grid)` | The nearest line of its own bar's grid | `:grid_out_of_range`, `:overflow` |
 | `t.place_of(position)` | Its `bar`, its `beat` counted from 1, and the `part` of that beat that has gone | `:overflow` |
 | `t.position_of(place)` | Its exact position | `:no_such_beat`, `:part_out_of_range`, `:overflow` |
 
@@ -89,6 +90,32 @@ A question only overflows if its own answer doesn't fit, and allocates nothing. 
   bar 1, and none is past position or bar 1,000,000.
 - A change holds until the next, and the last for ever. The first also reaches back before 0, for a
   count-in through bars 0, -1 and so on. A barline belongs to the bar that it starts.
+
+### The two grids
+`position_at` counts its grid from position 0 and ignores the bars, so one odd bar can put it out of
+step with the music. `quantize` starts its grid afresh at every barline. So record on a fine grid
+with the first, and quantize afterwards with the second.
+
+```stet
+import rhythm/fraction { Fraction }
+import rhythm/fraction/timeline { MeterChange, TempoChange, Timeline }
+
+fn main() {
+  tempos = [TempoChange { position: fraction.zero, tempo: Fraction.whole(120) }]
+  meters = [MeterChange { bar: 1, beats: 7, unit: 8 }, MeterChange { bar: 2, beats: 4, unit: 4 }]
+  piece = Timeline(48_000, tempos, meters)
+
+  // This hit is a little after the second triplet of bar 2, which starts at 7/8.
+  recorded = piece.position_at(92_500, 3840)
+  Console.print("{recorded} goes to {piece.quantize(recorded, 12)}")  // 185/192 goes to 23/24
+  Console.print("but from 0 it's {piece.position_at(92_500, 12)}")  // but from 0 it's 1
+}
+```
+
+- A bar's lines are its barline, and each whole step after that which is still inside the bar. So
+  its last step may be short, and ends at the next barline. A count-in's bars are the same.
+- `quantize` has no choice of rounding. A tie goes to the later line, even before 0.
+- The tempo and the rate make no difference to it.
 
 ## The demo
     stet build demo/main.stet -o tmp/demo && tmp/demo
@@ -116,6 +143,7 @@ twos are taken out, and the other numbers are modest too. Most tuplets are like 
 test/changes.stet times timelines. One with 2,000 tempo changes is made in under 0.1 s, and gives
 five million ticks in about 0.6 s, or twice that in a random order. The time to make one grows as
 the square of the number of tempo changes, to about 1.5 s for 10,000 whose numbers are all long.
+A million hits are quantized across 10,000 meters in about 0.2 s.
 
 ## What's proved
 These hold for every input, on the quick paths and the general ones, and for every entry of the
@@ -153,6 +181,10 @@ These hold for every timeline, and every question.
 - A tick's position is its exact one, rounded once to the grid the way that's asked.
 - A position's place is one that its bar has, and is exactly at that position. A place's position is
   exact, so if a position has a place, that leads back to it.
+- A quantized position is on a line of its bar's grid, and no line of any bar is nearer. Of two that
+  are as near, it's the later. It's never more than half a step from the position that you gave.
+- A position that's already on a line, such as any barline, stays just where it is. On any one grid,
+  a later position is never quantized to an earlier line.
 - A question only overflows if no Int, Fraction or Place could hold its answer.
 - No call panics, and each one ends.
 
@@ -176,7 +208,7 @@ The arithmetic is also compared with school arithmetic on integers of any size (
 which shares nothing with the claims, and so would show a claim that said the wrong thing. The four
 operations are tried on every pair of 438 fractions at the limits of a word, on every pair of small
 ones, on pairs around the end of the tables, on nested tuplets, and on random pairs with large
-factors to cancel. A timeline's four answers are compared in the same way with one that walks
+factors to cancel. A timeline's five answers are compared in the same way with one that walks
 through every change (tests/slow_timeline.tests), at the limits and on random pieces.
 
 No rule is left to a check at run time.
