@@ -143,6 +143,7 @@ pub fn Timeline.quantize(self, position: Fraction, grid: Int) -> Fraction
   spec is_good = 1 <= grid <= 1_000_000_000
 
   claim never allocates
+  claim never panics
   claim terminates
   claim (fails Refusal) == not is_good
   claim if succeeds { @is_nearest(result, position, grid) }
@@ -196,6 +197,9 @@ pub proof fn lines_stay(piece: Timeline, position: Fraction, grid: Int) {
   claim piece.quantize(position, grid) == position
 
   meters.line_is_its_own_nearest(piece.meter_map, position, grid)
+
+  // So it can't overflow, since a Fraction is the nearest line.
+  prove piece.is_nearest(position, position, grid)
 }
 
 // So does the start of any bar, as `place_of` and `position_of` find it.
