@@ -169,8 +169,6 @@ pub proof fn winning_over_one_bottom(a: Ratio, b: Ratio, target: Ratio, scale: I
   spec b_far = b.distance(target).top * a.distance(target).bottom
   scaling_a_size(a.minus(target).top, b.bottom * scale, x - z)
   scaling_a_size(b.minus(target).top, a.bottom * scale, y - z)
-  prove a_far * scale == max(x - z, z - x) * target.bottom
-  prove b_far * scale == max(y - z, z - y) * target.bottom
   same_order(a_far, b_far, scale, max(x - z, z - x), max(y - z, z - y), target.bottom)
 }
 
@@ -187,8 +185,6 @@ proof fn same_order(a: Int, b: Int, i: Int, x: Int, y: Int, j: Int) {
 pub proof fn target_wins(target: Ratio, other: Ratio) {
   require target.bottom > 0, other.bottom > 0
   claim target.wins_over(other, target)
-
-  winning_over_one_bottom(target, other, target, 1)
 }
 
 pub proof fn equals_win_alike(a: Ratio, b: Ratio, other: Ratio, target: Ratio) {
@@ -209,8 +205,6 @@ pub proof fn winners_are_in_order(a: Ratio, b: Ratio, a_target: Ratio, b_target:
 
   winning_over_one_bottom(a, b, a_target, b_target.bottom)
   winning_over_one_bottom(b, a, b_target, a_target.bottom)
-  prove (a_target.top * b_target.bottom) * (a.bottom * b.bottom)
-    <= (b_target.top * a_target.bottom) * (a.bottom * b.bottom)
 }
 
 // Of two neighbors around the target, the winner also wins over anything that isn't between them.
@@ -220,8 +214,6 @@ pub proof fn winner_of_neighbors(low: Ratio, high: Ratio, other: Ratio, target: 
   claim if low.wins_over(high, target) { low.wins_over(other, target) }
   claim if high.wins_over(low, target) { high.wins_over(other, target) }
 
-  winning_over_one_bottom(low, high, target, other.bottom)
-  winning_over_one_bottom(high, low, target, other.bottom)
   winning_over_one_bottom(low, other, target, high.bottom)
   winning_over_one_bottom(high, other, target, low.bottom)
 }

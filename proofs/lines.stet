@@ -33,10 +33,6 @@ proof fn floors_subtract(
   require end.numerator * scale == to * end.denominator + to_rest, 0 <= to_rest < end.denominator
 
   claim is_floor_of_gap(to - from - (if borrows { 1 } else { 0 }), start, end, scale)
-
-  spec gap = exact(end).minus(exact(start)).times(scale, 1)
-  prove gap.top
-    == (to - from) * gap.bottom + to_rest * start.denominator - from_rest * end.denominator
 }
 
 proof fn grains_are_in_order(barline: Fraction, m: Int, n: Int, scale: Int) {
@@ -57,11 +53,7 @@ proof fn grain_is_on_side(barline: Fraction, position: Fraction, scale: Int, hal
   require scale > 0, is_floor_of_gap(halves, barline, position, 2 * scale)
   claim after(barline, n, scale).is_at_most(exact(position)) == (2 * n <= halves)
 
-  spec gap = exact(position).minus(exact(barline)).times(2 * scale, 1)
-  spec grain = after(barline, n, scale)
   halves_give_side(barline, position, scale, halves, 2 * n)
-  prove 2 * (grain.top * position.denominator - position.numerator * grain.bottom)
-    == 2 * n * gap.bottom - gap.top
 }
 
 proof fn halves_choose_neighbor(
@@ -94,7 +86,6 @@ proof fn halves_choose_neighbor(
   spec y = high.top * low.bottom * position.denominator
   spec z = position.numerator * low.bottom * high.bottom
   prove x + y - 2 * z == ((m + n) * gap.bottom - gap.top) * low.bottom
-  prove x < y
   prove (x + y <= 2 * z) == (m + n <= halves)
 }
 
@@ -139,15 +130,15 @@ proof fn meters_are_in_order(map: MeterMap, i: Int, m: Int, j: Int, n: Int, grid
 
   spec next = exact(map.barlines[i + 1])
   spec start = exact(map.barlines[j])
-  grains_are_in_order(map.barlines[i], m, end, map.changes[i].unit * grid)
   meter_ends(map, i, grid)
-  ratios.in_order(map.at_grain(i, m, grid), map.at_grain(i, end, grid), next)
   if is_before(map.barlines[j], map.barlines[i + 1]) {
     is_before_later(map, map.barlines[j], i + 1, j)
   }
 
   ratios.in_order(map.at_grain(i, m, grid), next, start)
   prove start.is_at_most(map.at_grain(j, n, grid))
+
+  // The later meter's barline is between the two.
   ratios.in_order(map.at_grain(i, m, grid), start, map.at_grain(j, n, grid))
 }
 
@@ -169,10 +160,9 @@ proof fn halves_stay_in_meter(
 
   claim has_bar(map.changes, meter.bar + bars, index)
 
+  // The position isn't before this meter's barline, and is before the next one's.
   grain_is_on_side(map.barlines[index], position, meter.unit * grid, halves, 0)
   prove index == 0 or halves >= 0
-  bars_in_grains(meter, meter.bar + bars + 1, meter.bar, grid)
-  prove index == 0 or bars >= 0
   if index < map.changes.size - 1 {
     spec end = beats_before(meter, map.changes[index + 1].bar) * grid
     meter_ends(map, index, grid)
@@ -185,7 +175,7 @@ proof fn halves_stay_in_meter(
       )
     }
 
-    prove halves < 2 * end
+    // So its bar is before the next meter's first.
     bars_in_grains(meter, map.changes[index + 1].bar, meter.bar + bars, grid)
   }
 }
@@ -223,17 +213,12 @@ proof fn earlier_step_has_ended(
 
   claim map.at_grain(i, end, grid).is_at_most(map.line(later_bar, later_steps, grid))
 
-  meter_has_bar(map.changes, bar)
-  meter_has_bar(map.changes, later_bar)
-  bars_are_in_order(map.changes)
   line_in_grains(map, later_bar, later_steps, grid)
-  prove i <= j
   if i == j {
     bars_in_grains(map.changes[i], bar + 1, later_bar, grid)
     grains_are_in_order(map.barlines[i], end, start, map.changes[i].unit * grid)
   } else {
     bars_in_grains(map.changes[i], bar + 1, map.changes[i + 1].bar, grid)
-    bars_in_grains(map.changes[j], map.changes[j].bar, later_bar, grid)
     meters_are_in_order(map, i, end, j, start, grid)
   }
 }
@@ -267,7 +252,6 @@ proof fn no_line_is_inside_a_step(
       other_end,
       map.changes[j].unit * grid,
     )
-    ratios.in_order(other, map.at_grain(j, other_end, grid), map.line(bar, steps, grid))
   }
 }
 
@@ -275,8 +259,6 @@ proof fn is_line_at(map: MeterMap, position: Ratio, bar: Int, steps: Int, grid: 
   require -(1 << 100) < bar < 1 << 100, 0 < grid < 1 << 30, map.has_step(bar, steps, grid)
   require map.line(bar, steps, grid).equals(position)
   claim map.is_line(position, grid)
-
-  prove steps < 1 << 40
 }
 
 // A step ends at the next one, or at the next barline, which may be in the next meter.
@@ -290,7 +272,6 @@ proof fn step_ends_on_line(map: MeterMap, bar: Int, steps: Int, grid: Int) {
 
   if map.has_step(bar, steps + 1, grid) {
     line_in_grains(map, bar, steps + 1, grid)
-    is_line_at(map, end, bar, steps + 1, grid)
   } else {
     meter_has_bar(map.changes, bar)
     meter_has_bar(map.changes, bar + 1)
@@ -298,7 +279,6 @@ proof fn step_ends_on_line(map: MeterMap, bar: Int, steps: Int, grid: Int) {
     prove end == map.at_grain(index, beats_before(map.changes[index], bar + 1) * grid, grid)
     if not has_bar(map.changes, bar + 1, index) {
       prove map.changes[index + 1].bar == bar + 1
-      prove has_bar(map.changes, bar + 1, index + 1)
       meter_ends(map, index, grid)
       ratios.in_order(map.line(bar + 1, 0, grid), exact(map.barlines[index + 1]), end)
     }
@@ -329,7 +309,6 @@ proof fn nearer_end_is_nearest(
 
   spec low = map.at_grain(index, m, grid)
   spec high = map.at_grain(index, n, grid)
-  line_in_grains(map, bar, steps, grid)
   is_line_at(map, low, bar, steps, grid)
   step_ends_on_line(map, bar, steps, grid)
   halves_choose_neighbor(map.barlines[index], position, meter.unit * grid, halves, m, n)
@@ -374,8 +353,6 @@ proof fn line_is_nearest(
 
   halves_stay_in_meter(map, position, grid, index, halves, bars)
   meter_has_bar(map.changes, meter.bar + bars)
-  prove 2 * earlier <= rest < 2 * later
-  prove step_start(meter, meter.bar + bars, steps, grid) == bars * length + earlier
   prove step_end(meter, meter.bar + bars, steps, grid) == bars * length + later
   nearer_end_is_nearest(map, position, grid, halves, meter.bar + bars, steps)
 }
@@ -386,19 +363,9 @@ proof fn equal_is_nearest(map: MeterMap, a: Ratio, b: Ratio, position: Fraction,
 
   prove every bar: i128 {
     every steps: Int {
-      if map.line(bar, steps, grid).equals(a) { map.line(bar, steps, grid).equals(b) }
-    }
-  } by {
-    ratios.in_order(map.line(bar, steps, grid), a, b)
-  }
-
-  prove map.is_line(b, grid)
-  prove every bar: i128 {
-    every steps: Int {
       if map.has_step(bar, steps, grid) { b.wins_over(map.line(bar, steps, grid), exact(position)) }
     }
   } by {
-    line_in_grains(map, bar, steps, grid)
     ratios.equals_win_alike(a, b, map.line(bar, steps, grid), exact(position))
   }
 }
@@ -407,7 +374,6 @@ proof fn nearest_wins(map: MeterMap, line: Ratio, other: Ratio, position: Fracti
   require map.is_nearest(line, position, grid), map.is_line(other, grid)
   claim line.bottom > 0 and line.wins_over(other, exact(position))
 
-  prove line.bottom > 0
   prove every bar: i128 {
     every steps: Int {
       if map.has_step(bar, steps, grid) and map.line(bar, steps, grid).equals(other) {
@@ -433,6 +399,8 @@ pub proof fn nearest_lines_are_in_order(
   claim first.is_at_most(second)
 
   nearest_wins(map, first, second, a, grid)
+
+  // Each line wins over the other at its own position.
   nearest_wins(map, second, first, b, grid)
   ratios.winners_are_in_order(first, second, exact(a), exact(b))
 }
@@ -449,17 +417,6 @@ proof fn same_in_beats(
   require unit > 0, grid > 0, is_mixed(whole, part, grains, grid)
   claim is_beats_after(position, barline, whole, part, unit)
     == after(barline, grains, unit * grid).equals(exact(position))
-
-  spec gap =
-    (position.numerator * barline.denominator - barline.numerator * position.denominator) * unit
-  same_value(
-    gap,
-    position.denominator * barline.denominator,
-    whole * part.denominator + part.numerator,
-    part.denominator,
-    grains,
-    grid,
-  )
 }
 
 // A Fraction is the nearest line just when it's as many beats after the barline.
@@ -515,7 +472,6 @@ pub proof fn line_is_its_own_nearest(map: MeterMap, position: Fraction, grid: In
       }
     }
   } by {
-    line_in_grains(map, bar, steps, grid)
     ratios.target_wins(exact(position), map.line(bar, steps, grid))
   }
 }
@@ -530,7 +486,6 @@ pub proof fn barline_is_a_line(map: MeterMap, bar: Int, position: Fraction, grid
   spec whole = beats_before(meter, bar)
   same_in_beats(position, map.barlines[index], whole, fraction.zero, meter.unit, whole * grid, grid)
   line_in_grains(map, bar, 0, grid)
-  is_line_at(map, exact(position), bar, 0, grid)
 }
 
 // Half a step is `unit` half grains.
@@ -573,9 +528,6 @@ proof fn grain_is_close(
   spec gap = exact(position).minus(exact(barline)).times(2 * unit * grid, 1)
   spec moved = exact(answer).minus(exact(position))
   spec excess = 2 * grains * gap.bottom - gap.top
-  halves_give_side(barline, position, unit * grid, halves, 2 * grains - unit)
-  halves_give_side(barline, position, unit * grid, halves, 2 * grains + unit)
-  prove 2 * grid * moved.top * (unit * barline.denominator) == excess * answer.denominator
   bounds_scale(
     2 * grid * moved.top,
     unit * barline.denominator,
