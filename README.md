@@ -146,47 +146,51 @@ the square of the number of tempo changes, to about 1.5 s for 10,000 whose numbe
 A million hits are quantized across 10,000 meters in about 0.2 s.
 
 ## What's proved
-These hold for every input, on the quick paths and the general ones, and for every entry of the
-tables.
+These hold for all fractions, however large or small.
 - Every Fraction is in lowest terms with a positive denominator, so two are `==` exactly when they
   have the same value.
-- Making, adding, subtracting, multiplying and dividing give the exact answer, if they give one.
-- They report an overflow only if no Int over a positive Int has that value.
+- Making, adding, subtracting, multiplying and dividing give the exact answer, or report why they
+  can't. They only overflow if that answer doesn't fit, even in lowest terms.
 - Division by zero is reported exactly when the divisor, or the denominator that's given, is zero.
   `Fraction(n, d)` never fails if d is positive.
 - `compare` and `is_less_than` give the true order, and `floor` gives the true floor.
 - `to_ticks` rounds the exact product the way that's asked, in all seven ways, and overflows only if
   that rounded answer isn't an Int.
-- No operation panics, and the two loops that find a greatest common divisor always end.
+- No operation panics, and each one ends.
 - Nothing allocates apart from printing and making a timeline. That's checked in this project's
   native build, and not again in yours, or for JavaScript.
 - If you divide a bar into any number of equal parts and add them to a position one by one, you end
   exactly a bar later, or are told of an overflow (proved.stet).
+- The demo's `Rhythm.play` ends exactly a bar later however its tuplets are nested, unless it fails.
+  That's proved with this project's callbacks, so run `stet prove` on your own copy, which can
+  import the lemmas in subdividing.stet.
 
 A position inside a bar can overflow although its barline fits, and a later bar has less room.
 Tuplets of 3, 5, 7, 3, 5, 7... play 28 deep in the first bar, 23 deep after a thousand whole notes,
 and 19 deep after a million. For the same room in every bar, measure positions from the bar's start.
-For one level of equal parts, it's proved that nothing overflows if the start and the bar are small
-enough to go over one denominator with the count (`has_room` in subdividing.stet).
 
-The demo's `Rhythm.play` is also proved to end exactly a bar later, however its tuplets are nested,
-unless it fails. That covers the callbacks that this project gives it, so a copy of it is proved
-again in your project. subdividing.stet has the lemmas that it uses, which you can import.
+Those depths aren't proved. What's proved is that one level of equal parts can't overflow while the
+numbers are small (`has_room` in subdividing.stet). Multiply the start's denominator, the bar's and
+the number of parts. That has to fit in an Int, and so does that times |start| + |bar|.
 
 These hold for every timeline, and every question.
-- Making one is refused exactly when it breaks a limit above, and so is a grid or a place. Otherwise
-  making one only overflows if the barline where a meter starts isn't a Fraction.
+- A timeline or a grid is refused exactly when it breaks a limit above. A place is refused exactly
+  when its bar has no such beat, or its part isn't from 0 to below 1.
+- Making a timeline only overflows if the barline where a meter starts doesn't fit in a Fraction. A
+  question only overflows if its own answer doesn't fit.
 - A tick is the exact time, added up over every tempo before it, and rounded once the way that's
   asked. In any one rounding, a later position never gets an earlier tick.
 - A tick's position is its exact one, rounded once to the grid the way that's asked.
-- A position's place is one that its bar has, and is exactly at that position. A place's position is
-  exact, so if a position has a place, that leads back to it.
+- `place_of` gives a position's exact bar, beat and part, and `position_of` gives a place's exact
+  position. So a place that you get from a position always leads back to it.
 - A quantized position is on a line of its bar's grid, and no line of any bar is nearer. Of two that
   are as near, it's the later. It's never more than half a step from the position that you gave.
 - A position that's already on a line, such as any barline, stays just where it is. On any one grid,
   a later position is never quantized to an earlier line.
-- A question only overflows if no Int, Fraction or Place could hold its answer.
 - No call panics, and each one ends.
+
+Recording a hit and then quantizing it rounds twice. So a hit that's within half a fine step of a
+tie can go to the line that's further from where it was played.
 
 The proofs are of the source, and rely on the compiler and on what Stet's library claims of its own
 integer operations, and of its big integers, which making a timeline uses. If your program says
