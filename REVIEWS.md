@@ -31,3 +31,35 @@ These follow the rules as they're written, so they aren't bugs.
    1/23, 1/29 and 1/31, and then 4/4, position 10 can be quantized on a grid of 3,840, but overflows
    on one of 1,000,000,000. With a bar of 1/4 and then one for each odd prime up to 59, making the
    timeline overflows, and the failure doesn't say at which meter.
+
+## 2027-01-06, at 196c370
+No bug was found. This review looked where the one above didn't.
+
+### What I tried
+Again I called the package from a new project.
+- 200,000 timelines against a model in Python, over half of them with one fault or several, and some
+  with 10,000 or 10,001 changes. Each refusal had the right text and index, in the order that
+  NOTES.md gives. The good ones gave the right answers after their lists were cleared, including
+  16,000 ties with no rounding named. A development build agreed with an optimized one.
+- 30,000 rhythms in a copy of the demo's sequencer, with empty tuplets, zero and negative lengths,
+  and up to 130 levels. Every hit, barline and failure agreed with the model. A callback's own
+  failure reaches the caller.
+- Two million fractions in a Set, and sorted: with one numerator, differing only in their high bits,
+  as close together as they can be, and nearly all equal. Each was right, and took under 0.7 s.
+- One timeline asked a million times in a parallel loop. It agreed with one made as a constant.
+- Allocation in a caller's native build, which the README leaves unchecked. 100,000 rounds of
+  arithmetic and all five questions, with failures among them, added no work for the allocator.
+- Times. Five million hits are played and given their ticks within 1.2 s, even in tuplets of 521
+  and 523, which miss the tables. Five million in tuplets up to 28 deep are played in 0.5 s.
+- Other ways to forge a value: JSON, a `..` update, `swap` on a field, a private module and a
+  Python host. None compiles.
+
+### For the owner to decide
+Neither breaks a rule.
+1. A caller can't save a record that holds a Fraction. `data Hit is Json { at: Fraction }` doesn't
+   compile, nor does it with `Bytes`, and no call reads a fraction's text. Nor can a caller's
+   `export fn` take or return one. They have to pass its two Ints, which the README doesn't say.
+2. The demo's `nested` takes time that grows as the square of the depth. With tuplets of one part,
+   making and playing 1,000 levels takes 0.03 s, 10,000 take 4 s, and 30,000 take 39 s, each ending
+   in `TooDeep`. No real rhythm is so deep, but a sequencer that copies it and reads the depth from
+   a file could be stalled.
