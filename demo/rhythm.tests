@@ -126,3 +126,73 @@ test "the longest bar can be halved until its notes overflow, and isn't too deep
   expect rhythm.play(fraction.zero, longest, _ => {}) == longest
   expect Rhythm.tuplet([rhythm, :hit]).play(fraction.zero, longest, _ => {}) fails :overflow
 }
+
+type Stopped {}
+type Ending = ends_at(Fraction) | failed(fraction.Error) | too_deep | stopped
+data Heard { hits: List<Fraction>, ending: Ending }
+
+// Plays a rhythm, and stops it by a failure of the caller's own once it has had enough hits.
+fn listen(
+  rhythm: Rhythm,
+  start: Fraction = fraction.zero,
+  length: Fraction = fraction.one,
+  enough: Int = 1000,
+) -> Heard {
+  var hits = List<Fraction>()
+  ending = Ending.ends_at(rhythm.play(start, length, hit => {
+    hits.push(hit)
+    if hits.size == enough { fail Stopped {} }
+  })) catch failure {
+    match failure {
+      fraction.Error(error) => Ending.failed(error)
+      TooDeep(_) => :too_deep
+      Stopped(_) => :stopped
+    }
+  }
+
+  Heard { hits, ending }
+}
+
+fn expect_heard(heard: Heard, hits: Str, ending: Ending) {
+  expect "{heard.hits}" == hits
+  expect heard.ending == ending
+}
+
+fn odd_counts(depth: Size) -> List<Size> { List.filled_by(depth, i => Size([3, 5, 7][i % 3])) }
+
+fn same_counts(depth: Size, count: Size) -> List<Size> { List.filled(depth, count) }
+
+test "counts share a bar equally, and no counts are one hit" {
+  heard = listen(nested([2, 3]), fraction.one, Fraction(7, 8))
+  expect_heard(heard, "[1, 55/48, 31/24, 23/16, 19/12, 83/48]", :ends_at(Fraction(15, 8)))
+  expect_heard(listen(nested([])), "[0]", :ends_at(fraction.one))
+}
+
+test "3, 5, 7... 28 deep plays in the first bar, and overflows in a later one" {
+  rhythm = nested(odd_counts(28))
+  first_hits = "[0, 1/4653984647935546875, 2/4653984647935546875]"
+  expect_heard(listen(rhythm, enough: 3), first_hits, :stopped)
+  expect_heard(listen(rhythm, Fraction.whole(10)), "[10]", :failed(:overflow))
+}
+
+test "counts whose notes are too short overflow before any hit" {
+  expect_heard(listen(nested(odd_counts(29))), "[]", :failed(:overflow))
+  expect_heard(listen(nested(same_counts(63, 2))), "[]", :failed(:overflow))
+  expect_heard(listen(nested(same_counts(62, 2)), enough: 2), "[0, 1/{1 << 62}]", :stopped)
+}
+
+test "a tuplet of a billion parts begins to play" {
+  heard = listen(nested([1_000_000_000]), enough: 3)
+  expect_heard(heard, "[0, 1/1000000000, 1/500000000]", :stopped)
+}
+
+test "of two faults in the counts, the outer one is reported" {
+  twos = same_counts(63, 2)
+  expect_heard(listen(nested([Size(0)] + twos)), "[]", :failed(:division_by_zero))
+  expect_heard(listen(nested(twos + [0])), "[]", :failed(:overflow))
+}
+
+test "128 counts or more are too deep" {
+  expect_heard(listen(nested(same_counts(127, 1))), "[0]", :ends_at(fraction.one))
+  expect_heard(listen(nested(same_counts(each(128, 30_000, 1_000_000), 1))), "[]", :too_deep)
+}
