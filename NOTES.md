@@ -23,6 +23,12 @@ None.
     I gave. If two are as near, it's the later one, in a count-in too.
 13. A position that's already on a line, such as any barline, stays just where it is.
 14. On any one grid, a later position is never quantized to an earlier line.
+15. No list of counts crashes my sequencer, or keeps it waiting for its first hit or its failure.
+    Making its rhythm takes time and memory in proportion to the length of the list, and playing it
+    needs no more memory for more hits.
+16. A rhythm made from counts has just the hits, and the same ending or failure, as that rhythm
+    written out part by part.
+17. However its tuplets are nested, a rhythm that plays to its end lands exactly on the barline.
 
 ## Other rules
 - If a timeline has several faults, I'm told of the first: the rate's, then the tempo changes' in

@@ -1,6 +1,7 @@
 import big { Integer }
 import random
 import ../tests/model { Outcome }
+import ../tests/samples
 
 type Count = Int where 1 <= it <= 13
 type Counts = List<Count> where it.size <= 3
@@ -195,4 +196,82 @@ test "of two faults in the counts, the outer one is reported" {
 test "128 counts or more are too deep" {
   expect_heard(listen(nested(same_counts(127, 1))), "[0]", :ends_at(fraction.one))
   expect_heard(listen(nested(same_counts(each(128, 30_000, 1_000_000), 1))), "[]", :too_deep)
+}
+
+// The rhythm that a list of counts stands for, with every one of its parts.
+fn written_out(counts: [Size]) -> Rhythm {
+  [count, ..] = counts else return :hit
+  :tuplet(List.filled_by(count, _ => written_out(counts[1..])))
+}
+
+// Ones bring some of these to either side of the limit on levels.
+fn random_counts(edit rng: random.Rng, size: Int, choices: [Size]) -> List<Size> {
+  var counts = List.filled_by(size, _ => choices[rng.below(choices.size)])
+  if rng.below(4) == 0 {
+    for _ in size..125 + rng.below(6) { counts.insert(rng.below(counts.size + 1), 1) }
+  }
+
+  if rng.below(8) == 0 { counts.insert(rng.below(counts.size + 1), 0) }
+  counts
+}
+
+// Half of these are at the limits of a word, so that some rhythms overflow partway through.
+fn random_fraction(edit rng: random.Rng, edges: [Fraction]) -> Fraction {
+  if rng.below(2) == 0 { edges[rng.below(edges.size)] } else { Fraction(rng.below(40) - 8, 8) }
+}
+
+test "counts sound as they do written out, alone or inside an uneven tuplet" (seed: Int) {
+  var rng = random.new(seed)
+  edges = samples.edge_fractions()
+  for _ in 0..10 {
+    counts = random_counts(edit rng, rng.below(4), [1, 2, 3, 4, 5, 7])
+    (start, length) = (random_fraction(edit rng, edges), random_fraction(edit rng, edges))
+    (made, written) = (nested(counts), written_out(counts))
+    expect listen(made, start, length) == listen(written, start, length)
+    expect listen(:tuplet([:hit, made, :rest]), start, length)
+      == listen(:tuplet([:hit, written, :rest]), start, length)
+  }
+}
+
+fn ending_at(top: Integer, bottom: Integer) -> Ending {
+  match model.reduced(top, bottom) {
+    :exact(n, d) => :ends_at(Fraction(n, d))
+    :overflow => :failed(:overflow)
+    :division_by_zero => :failed(:division_by_zero)
+  }
+}
+
+// The plain version of `listen`, for counts that are too large to write out. Their hits are evenly
+// spaced, and there are as many as the counts' product.
+fn evenly_spaced(counts: [Size], start: Fraction, length: Fraction, enough: Int) -> Heard {
+  var notes = Integer.from_int(1), hits = List<Fraction>()
+  for level, count in counts {
+    notes = notes.mul_int(count)
+    share = ending_at(Integer.from_int(length.numerator), notes.mul_int(length.denominator))
+    if share is :failed(_) { return Heard { hits, ending: share } }
+    if level + 1 == 128 { return Heard { hits, ending: :too_deep } }
+  }
+
+  over = notes.mul_int(length.denominator)
+  step = Integer.from_int(length.numerator).mul_int(start.denominator)
+  while hits.size < enough {
+    top = over.mul_int(start.numerator).add(step.mul_int(hits.size))
+    ending = ending_at(top, over.mul_int(start.denominator))
+    :ends_at(position) = ending else return Heard { hits, ending }
+    if notes.to_int() == hits.size { return Heard { hits, ending } }
+    hits.push(position)
+  }
+
+  Heard { hits, ending: :stopped }
+}
+
+test "any counts give their first hits or their failure, as the model does" (seed: Int) {
+  var rng = random.new(seed)
+  edges = samples.edge_fractions()
+  for _ in 0..20 {
+    choices: List<Size> = [1, 2, 2, 3, 5, 7, 1 << rng.below(57), rng.below(1 << rng.below(57))]
+    counts = random_counts(edit rng, rng.below(1 << rng.below(9)), choices[..1 + rng.below(8)])
+    (start, length) = (random_fraction(edit rng, edges), random_fraction(edit rng, edges))
+    expect listen(nested(counts), start, length, 30) == evenly_spaced(counts, start, length, 30)
+  }
 }

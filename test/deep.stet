@@ -1,13 +1,16 @@
 // Makes and plays deep rhythms with the built sequencer, under limits on its time and memory.
 import fraction { Fraction }
 import tasks
-import ../demo/rhythm { nested }
+import ../demo/rhythm { Rhythm, nested }
 
+const counts: List<Size> = [3, 5, 7, 3, 5, 7, 3, 5, 7, 3, 5]
 const hits_in_bar = 17_364_375
 
-fn play_every_hit() {
+fn play_every_hit(bar: Rhythm) {
+  claim never allocates
+
   var hits = 0
-  end = nested([3, 5, 7, 3, 5, 7, 3, 5, 7, 3, 5]).play(fraction.zero, fraction.one, hit => {
+  end = bar.play(fraction.zero, fraction.one, hit => {
     if hit != Fraction(hits, hits_in_bar) { panic("hit {hits} is at {hit}") }
     hits += 1
   })
@@ -22,6 +25,6 @@ fn refuse_a_million_levels() {
 }
 
 fn main() {
-  tasks.isolated(limits: tasks.Limits { memory: 2 << 20 }, play_every_hit)
+  tasks.isolated(limits: tasks.Limits { memory: 2 << 20 }, () => play_every_hit(nested(counts)))
   tasks.isolated(limits: tasks.Limits { cpu: :total(1s) }, refuse_a_million_levels)
 }
