@@ -125,7 +125,11 @@ Then it lists the samples of an accelerando that goes from 4/4 into 7/8. demo/rh
 core of a sequencer, and is short enough to start from. In your copy, import `rhythm/fraction` and
 `rhythm/fraction/subdividing`.
 
-Its `Rhythm.play` fails with `:overflow` if a length or a position doesn't fit, with
+`nested([3, 5])` makes a rhythm from counts, outermost first. It holds each level once, as
+`:repeated(count, part)`, so its time and memory go by the length of the list, whatever the counts
+are. That plays just as the `:tuplet` with every part written out does, but isn't `==` to it.
+
+`Rhythm.play` fails with `:overflow` if a length or a position doesn't fit, with
 `:division_by_zero` for a tuplet of no parts, and with `TooDeep` for tuplets that are nested 128
 deep. The hits before that point have already been played.
 
@@ -157,13 +161,15 @@ These hold for all fractions, however large or small.
 - `to_ticks` rounds the exact product the way that's asked, in all seven ways, and overflows only if
   that rounded answer isn't an Int.
 - No operation panics, and each one ends.
-- Nothing allocates apart from printing and making a timeline. That's checked in this project's
-  native build, and not again in yours, or for JavaScript.
+- Nothing allocates apart from printing, and making a timeline or a rhythm. That's checked in this
+  project's native build, and not again in yours, or for JavaScript.
 - If you divide a bar into any number of equal parts and add them to a position one by one, you end
   exactly a bar later, or are told of an overflow (proved.stet).
 - The demo's `Rhythm.play` ends exactly a bar later however its tuplets are nested, unless it fails.
   That's proved with this project's callbacks, so run `stet prove` on your own copy, which can
   import the lemmas in subdividing.stet.
+- The demo's `nested` takes at most 8 steps and 128 bytes for each count, plus one count's worth,
+  whatever the counts are. That's by Stet's model of what code costs.
 
 A position inside a bar can overflow although its barline fits, and a later bar has less room.
 Tuplets of 3, 5, 7, 3, 5, 7... play 28 deep in the first bar, 23 deep after a thousand whole notes,
@@ -201,6 +207,10 @@ integer operations, and of its big integers, which making a timeline uses. If yo
 - `to_ticks`, `tick_of` and `position_at` round ties to even if you don't say how to round.
 - The demo's hits fall where they're written, and it only overflows at a length or a position that
   doesn't fit.
+- A rhythm made from counts has the same hits, and the same ending or failure, as one written out.
+  However large the counts are, its first hit or its failure comes at once.
+- Tuplets 11 deep play their 17 million hits under a limit of 2 MB, and a million levels are refused
+  within a second (test/deep.stet).
 - Ordinary tuplets take the quick paths, and five million hits are placed within two seconds.
 - A timeline's refusal names the right fault and entry.
 - A timeline with 2,000 tempo changes is made within a second, and gives five million ticks within

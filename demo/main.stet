@@ -33,9 +33,14 @@ fn show(name: Str, bar: Rhythm) {
 
 // What a sequencer gets if it rounds each note's length to the grid, and then adds them up.
 fn rounded_ticks(bar: Rhythm, length: Fraction) -> Int {
-  :tuplet(parts) = bar else return length.to_ticks(ticks_per_bar)
-  share = length.div(Fraction.whole(parts.size))
-  parts.sum(part => rounded_ticks(part, share))
+  match bar {
+    :hit | :rest => length.to_ticks(ticks_per_bar)
+    :tuplet(parts) => {
+      share = length.div(Fraction.whole(parts.size))
+      parts.sum(part => rounded_ticks(part, share))
+    }
+    :repeated(count, part) => count * rounded_ticks(part, length.div(Fraction.whole(count)))
+  }
 }
 
 fn show_deepest_nesting() {

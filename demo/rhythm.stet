@@ -3,8 +3,9 @@ import cost
 import fraction { Fraction }
 import subdividing
 
-// A tuplet shares its length equally among its parts.
-pub type Rhythm = hit | rest | tuplet(List<Rhythm>)
+// A tuplet shares its length equally among its parts. `:repeated(3, part)` plays as
+// `:tuplet([part, part, part])` does, but holds the part once, since copies multiply at each level.
+pub type Rhythm = hit | rest | tuplet(List<Rhythm>) | repeated(Size, Rhythm)
 
 // No length that a Fraction can hold can be halved more than 125 times. So a rhythm only gets this
 // deep if it takes no time, or by tuplets of one part.
@@ -14,10 +15,10 @@ const max_levels = 128
 pub fn nested(counts: [Size]) -> Rhythm {
   // The cost goes by how many counts there are, and not by how many hits they make.
   claim cost.steps() <= 8 * (counts.size + 1)
-  claim cost.memory() <= 64 * (counts.size + 1)
+  claim cost.memory() <= 128 * (counts.size + 1)
 
   var rhythm = Rhythm.hit
-  for count in reverse counts { rhythm = :tuplet(List.filled(count, rhythm)) }
+  for count in reverse counts { rhythm = :repeated(count, rhythm) }
   rhythm
 }
 
@@ -53,6 +54,19 @@ pub fn Rhythm.play<E>(
       }
 
       proof subdividing.ends_on_barline(position, start, length, parts.size)
+      position
+    }
+    :repeated(count, part) => {
+      share = length.div(Fraction.whole(count))
+      var position = start
+      for done in 0..count {
+        invariant subdividing.is_partway(position, start, length, done, count)
+
+        proof subdividing.next_part(position, share, start, length, done, count)
+        position = part.play(position, share, strike)
+      }
+
+      proof subdividing.ends_on_barline(position, start, length, count)
       position
     }
   }

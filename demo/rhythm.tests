@@ -30,8 +30,12 @@ test "a bar still closes when its last part is split by each prime up to 47" {
 }
 
 test "the first count is the outermost tuplet's" {
-  triplet = Rhythm.tuplet([:hit, :hit, :hit])
-  expect nested([2, 3]) == :tuplet([triplet, triplet])
+  expect nested([2, 3]) == :repeated(2, :repeated(3, :hit))
+}
+
+test "a repeated part may have rests and uneven tuplets" {
+  part = Rhythm.tuplet([:rest, :tuplet([:hit, :rest, :hit])])
+  expect_heard(listen(:repeated(2, part)), "[1/4, 5/12, 3/4, 11/12]", :ends_at(fraction.one))
 }
 
 test "a tuplet with no parts is a division by zero" {
@@ -56,6 +60,10 @@ data Span { start: Integer, length: Integer, over: Integer }
 // The plain version of `play`, which finds where each part starts by multiplying, with no playhead.
 // It stops at the first length or position that no Fraction can hold.
 fn place(rhythm: Rhythm, span: Span, edit hits: List<Outcome>) -> Outcome {
+  if rhythm is :repeated(count, part) {
+    return place(:tuplet(List.filled(count, part)), span, edit hits)
+  }
+
   if rhythm is :hit { hits.push(model.reduced(span.start, span.over)) }
   if rhythm is :tuplet(parts) {
     over = span.over.mul_int(parts.size)
