@@ -93,8 +93,9 @@ A question only overflows if its own answer doesn't fit, and allocates nothing. 
 
 ### The two grids
 `position_at` counts its grid from position 0 and ignores the bars, so one odd bar can put it out of
-step with the music. `quantize` starts its grid afresh at every barline. So record on a fine grid
-with the first, and quantize afterwards with the second.
+step with the music. `quantize` starts its grid afresh at every barline. So record with the first
+on the finest grid, of 1,000,000,000 steps, and quantize afterwards with the second. A coarser grid
+would round more hits onto a tie, and so send them to the further line.
 
 ```stet
 import rhythm/fraction { Fraction }
@@ -106,8 +107,9 @@ fn main() {
   piece = Timeline(48_000, tempos, meters)
 
   // This hit is a little after the second triplet of bar 2, which starts at 7/8.
-  recorded = piece.position_at(92_500, 3840)
-  Console.print("{recorded} goes to {piece.quantize(recorded, 12)}")  // 185/192 goes to 23/24
+  recorded = piece.position_at(92_500, 1_000_000_000)
+  Console.print("recorded at {recorded}")  // recorded at 963541667/1000000000
+  Console.print("it goes to {piece.quantize(recorded, 12)}")  // it goes to 23/24
   Console.print("but from 0 it's {piece.position_at(92_500, 12)}")  // but from 0 it's 1
 }
 ```
@@ -196,7 +198,8 @@ These hold for every timeline, and every question.
 - No call panics, and each one ends.
 
 Recording a hit and then quantizing it rounds twice. So a hit that's within half a fine step of a
-tie can go to the line that's further from where it was played.
+tie may go either way, even to the line that's further from where it was played. On the finest grid,
+that's 1/2,000,000,000 of a whole note.
 
 The proofs are of the source, and rely on the compiler and on what Stet's library claims of its own
 integer operations, and of its big integers, which making a timeline uses. If your program says
@@ -212,6 +215,8 @@ integer operations, and of its big integers, which making a timeline uses. If yo
 - Tuplets 11 deep play their 17 million hits under a limit of 2 MB, and a million levels are refused
   within a second (test/deep.stet).
 - Ordinary tuplets take the quick paths, and five million hits are placed within two seconds.
+- Apart from that limit near a tie, a hit that's recorded and quantized as in the example goes to
+  the line that's nearest to where it was played. tests/recording.tests reads its grid from there.
 - A timeline's refusal names the right fault and entry.
 - A timeline with 2,000 tempo changes is made within a second, and gives five million ticks within
   two.
