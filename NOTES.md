@@ -37,3 +37,6 @@ None.
   overflow.
 - If the nearest line isn't a Fraction, quantizing reports an overflow, and never gives a further
   line that is one. A position can be quantized even if its place or its barline doesn't fit.
+- A position whose part of a beat doesn't fit has no place, and that's an overflow.
+- After many odd meters, a line or a barline that doesn't fit is an overflow too, and the failure
+  doesn't name the meter.

@@ -44,6 +44,9 @@ fn main() {
 The failures are the cases of `fraction.Error`. A Fraction can be a Map's key. There's no `<`, so
 sort with `hits.sort_with((a, b) => a.is_less_than(b))`.
 
+A Fraction has no saved form, and isn't read from text. To save one, or pass it to another language,
+keep its `numerator` and `denominator`, and make it again with `Fraction(numerator, denominator)`.
+
 ## A timeline
 `rhythm/fraction/timeline` says which tick a position falls on, and where it is in its bar, through
 any changes of tempo and meter. Positions are fractions of a whole note, and position 0 is tick 0
