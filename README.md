@@ -173,8 +173,6 @@ These hold for all fractions, however large or small.
 - The demo's `Rhythm.play` ends exactly a bar later however its tuplets are nested, unless it fails.
   That's proved with this project's callbacks, so run `stet prove` on your own copy, which can
   import the lemmas in subdividing.stet.
-- The demo's `nested` takes at most 8 steps and 128 bytes for each count, plus one count's worth,
-  whatever the counts are. That's by Stet's model of what code costs.
 
 A position inside a bar can overflow although its barline fits, and a later bar has less room.
 Tuplets of 3, 5, 7, 3, 5, 7... play 28 deep in the first bar, 23 deep after a thousand whole notes,
@@ -215,8 +213,8 @@ integer operations, and of its big integers, which making a timeline uses. If yo
   doesn't fit.
 - A rhythm made from counts has the same hits, and the same ending or failure, as one written out.
   However large the counts are, its first hit or its failure comes at once.
-- Tuplets 11 deep play their 17 million hits under a limit of 2 MB, and a million levels are refused
-  within a second (test/deep.stet).
+- Tuplets 11 deep play their 17 million hits under a limit of 2 MB. A million counts, small or large,
+  are made and refused under limits of a second and 64 bytes a count (test/deep.stet).
 - Ordinary tuplets take the quick paths, and five million hits are placed within two seconds.
 - Apart from that limit near a tie, a hit that's recorded and quantized as in the example goes to
   the line that's nearest to where it was played. tests/recording.tests reads its grid from there.

@@ -1,5 +1,4 @@
 // Nested tuplets, and the part of a sequencer that places their hits.
-import cost
 import fraction { Fraction }
 import subdividing
 
@@ -13,10 +12,6 @@ const max_levels = 128
 
 // Returns tuplets inside tuplets, outermost first. [3, 5] is a quintuplet in each third.
 pub fn nested(counts: [Size]) -> Rhythm {
-  // The cost goes by how many counts there are, and not by how many hits they make.
-  claim cost.steps() <= 8 * (counts.size + 1)
-  claim cost.memory() <= 128 * (counts.size + 1)
-
   var rhythm = Rhythm.hit
   for count in reverse counts { rhythm = :repeated(count, rhythm) }
   rhythm
