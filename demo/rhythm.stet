@@ -61,6 +61,7 @@ pub fn Rhythm.play<E>(
         position = part.play(position, share, strike)
       }
 
+      // All `count` shares have gone, and together they make the length.
       proof subdividing.ends_on_barline(position, start, length, count)
       position
     }
