@@ -177,6 +177,22 @@ test "counts share a bar equally, and no counts are one hit" {
   expect_heard(listen(nested([])), "[0]", :ends_at(fraction.one))
 }
 
+test "a length may be negative or zero" {
+  backward = listen(nested([2, 2]), fraction.one, Fraction(-1, 2))
+  expect_heard(backward, "[1, 7/8, 3/4, 5/8]", :ends_at(Fraction(1, 2)))
+  at_once = listen(nested([3]), Fraction(7, 8), fraction.zero)
+  expect_heard(at_once, "[7/8, 7/8, 7/8]", :ends_at(Fraction(7, 8)))
+}
+
+test "repeated rests take up their length, with no hit" {
+  heard = listen(:repeated(3, :rest), fraction.one, Fraction(7, 8))
+  expect_heard(heard, "[]", :ends_at(Fraction(15, 8)))
+}
+
+test "a part that's repeated no times fails after the hits before it" {
+  expect_heard(listen(:tuplet([:hit, :repeated(0, :hit)])), "[0]", :failed(:division_by_zero))
+}
+
 test "3, 5, 7... 28 deep plays in the first bar, and overflows in a later one" {
   rhythm = nested(odd_counts(28))
   first_hits = "[0, 1/4653984647935546875, 2/4653984647935546875]"

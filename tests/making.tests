@@ -40,6 +40,13 @@ test "the most negative integer overflows only if it has to be made positive" {
   expect Fraction(1, least) fails :overflow
 }
 
+test "the longest fraction prints, has a floor, and is made again from its parts" {
+  longest = Fraction(least, Int.max_value())
+  expect "{longest}" == "-9223372036854775808/9223372036854775807"
+  expect longest.floor() == -2
+  expect Fraction(longest.numerator, longest.denominator) == longest
+}
+
 test "errors have messages" {
   expect "{Error.division_by_zero}" == "division by zero"
   expect "{Error.overflow}" == "the fraction doesn't fit in 64 bits, even in lowest terms"

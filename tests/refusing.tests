@@ -98,6 +98,33 @@ test "the first fault is the one that's reported" {
   expect refusal(1, [tempo(0, 0), tempo(0, 1)], []) == :tempo_change(0, :tempo_out_of_range)
 }
 
+test "a tempo change is refused for its position, then its tempo's range, then its numerator" {
+  expect tempo_refusal(steady() + [tempo(0, 0)]) == :tempo_change(1, :out_of_order)
+  expect tempo_refusal(steady() + [tempo(1_000_001, 0)]) == :tempo_change(1, :too_late)
+  first = TempoChange { position: fraction.zero, tempo: over(1_000_000_001, 2) }
+  expect tempo_refusal([first]) == :tempo_change(0, :tempo_out_of_range)
+}
+
+test "a meter change is refused for its bar, then its beats, then its unit" {
+  expect meter_refusal([meter(1, 0, 0)]) == :meter_change(0, :beats_out_of_range)
+  expect meter_refusal(common_time() + [meter(1_000_001, 0, 0)]) == :meter_change(1, :too_late)
+}
+
+test "a list is refused for its length before any of its entries" {
+  why = tempo_refusal(List.filled(10_001, tempo(1, 0))) else panic("the list wasn't refused")
+  expect "{why}" == "there are more than 10,000 tempo changes"
+}
+
+test "a refused rate or grid is told its limits" {
+  why = refusal(0, steady(), common_time()) else panic("the rate wasn't refused")
+  expect "{why}" == "the rate has to be from 1 to 1,000,000 ticks a second"
+
+  piece = Timeline(48_000, steady(), common_time())
+  expect piece.quantize(fraction.zero, 0) fails Refusal.grid_out_of_range
+  expect "{Refusal.grid_out_of_range}"
+    == "the grid has to have from 1 to 1,000,000,000 steps to the whole note"
+}
+
 test "a refusal's text says what's wrong, and in which entry" {
   expect "{Refusal.tempo_change(2, :out_of_order)}"
     == "the tempo change at index 2 has to be later than the one before"

@@ -29,6 +29,18 @@ test "a tick that's exactly on the grid is known to be, after a time that no Fra
   expect piece.position_at(12, 240, each(Round.all)) == over(127, 20)
 }
 
+test "two tempo changes may fall between one tick and the next" {
+  tempos = [
+    tempo(0, 240),
+    TempoChange { position: over(1, 4), tempo: over(120, 1) },
+    TempoChange { position: over(1, 2), tempo: over(60, 1) },
+  ]
+  piece = Timeline(1, tempos, common_time())
+  expect "{[0, 1, 2].map(tick => piece.position_at(tick, 16))}" == "[0, 9/16, 13/16]"
+  expect piece.tick_of(over(1, 4)) == 0
+  expect piece.tick_of(over(1, 2)) == 1 and piece.tick_of(over(1, 2), :floor) == 0
+}
+
 test "a grid has 1 to 1,000,000,000 steps" {
   piece = Timeline(48_000, three_tempos(), common_time())
   expect piece.position_at(96_000, each(1, finest)) == over(1, 1)
