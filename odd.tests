@@ -1,9 +1,4 @@
-// Euclid's algorithm, which uses no shifts, inverses or tables.
-fn plain_gcd(a: i128, b: u64) -> u64 {
-  var x = b, y = u64((a % b).abs())
-  while y != 0 { (x, y) = (y, x % y) }
-  x
-}
+import ./tests/model { plain_gcd }
 
 fn expect_divisor(found: Odd, value: u64) {
   expect found.value == value and found.value *% found.inverse == 1

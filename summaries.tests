@@ -1,6 +1,4 @@
-import ./tests/samples
-
-const most = Int.max_value()
+import ./tests/samples { most }
 
 fn expect_true_product(summary: Summary, top: Integer, bottom: Integer, factor: Int) {
   found = top.mul_int(factor).div_rem_floor(bottom) else panic("the bottom is positive")

@@ -1,9 +1,4 @@
-// Euclid's algorithm, which shares no shifts with the binary one.
-fn plain_gcd(a: u64, b: u64) -> u64 {
-  var x = a, y = b
-  while y != 0 { (x, y) = (y, x % y) }
-  x
-}
+import ./tests/model { plain_gcd }
 
 type Nonzero = u64 where it > 0
 

@@ -1,7 +1,7 @@
 import big { Integer }
 import random
 import ../tests/model { Outcome }
-import ../tests/samples
+import ../tests/samples { least }
 
 type Count = Int where 1 <= it <= 13
 type Counts = List<Count> where it.size <= 3
@@ -128,7 +128,7 @@ test "a rhythm that's too deep for the stack is refused" {
 }
 
 test "the longest bar can be halved until its notes overflow, and isn't too deep" {
-  longest = Fraction.whole(Int.min_value())
+  longest = Fraction.whole(least)
   var rhythm = Rhythm.hit
   for _ in 0..125 { rhythm = :tuplet([rhythm, :hit]) }
 

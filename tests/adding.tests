@@ -1,9 +1,6 @@
 import fraction { Fraction }
 import ./model { outcome }
-import ./samples
-
-const least = Int.min_value()
-const most = Int.max_value()
+import ./samples { least, most }
 
 fn expect_true_sums(a: Fraction, b: Fraction) {
   expect outcome(() => a.add(b)) == model.add(a, b)

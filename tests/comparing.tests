@@ -1,8 +1,6 @@
 import fraction { Fraction }
 import ./model
-import ./samples
-
-const most = Int.max_value()
+import ./samples { most }
 
 fn expect_true_order(a: Fraction, b: Fraction) {
   order = model.compare(a, b)

@@ -1,7 +1,8 @@
 // Before position 0, every question goes by the first tempo and the first meter.
 import fraction { Fraction }
 import timeline { Place, TempoChange, Timeline }
-import ./pieces { meter, over, tempo }
+import ./pieces { meter, tempo }
+import ./samples { over }
 
 test "a position in the count-in has a tick, a place and a nearest line" {
   tempos = [TempoChange { position: fraction.zero, tempo: over(185, 2) }, tempo(1, 60)]

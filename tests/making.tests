@@ -1,8 +1,6 @@
 import fraction { Error, Fraction }
 import ./model { outcome }
-import ./samples
-
-const least = Int.min_value()
+import ./samples { least, most }
 
 test "a fraction is reduced, and its sign is on the numerator" {
   expect outcome(() => Fraction(6, 8)) == :exact(3, 4)
@@ -41,7 +39,7 @@ test "the most negative integer overflows only if it has to be made positive" {
 }
 
 test "the longest fraction prints, has a floor, and is made again from its parts" {
-  longest = Fraction(least, Int.max_value())
+  longest = Fraction(least, most)
   expect "{longest}" == "-9223372036854775808/9223372036854775807"
   expect longest.floor() == -2
   expect Fraction(longest.numerator, longest.denominator) == longest

@@ -51,6 +51,13 @@ pub fn to_ticks(a: Fraction, ticks_per_unit: Int, rounding: Round) -> Int? {
   (rounded else panic("the denominator is positive")).to_int()
 }
 
+// Euclid's algorithm, which uses no shifts, inverses or tables. `b` has to be positive.
+pub fn plain_gcd(a: i128, b: u64) -> u64 {
+  var x = b, y = u64((a % b).abs())
+  while y != 0 { (x, y) = (y, x % y) }
+  x
+}
+
 fn times(a: Int, b: Int) -> Integer { Integer.from_int(a).mul_int(b) }
 
 pub fn reduced(numerator: Integer, denominator: Integer) -> Outcome {

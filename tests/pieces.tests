@@ -1,11 +1,11 @@
-// Tempo and meter changes for the timeline's tests.
+// Tempo changes, meter changes and whole pieces, for the timeline's tests.
 import fraction { Fraction }
 import random
-import timeline { MeterChange, TempoChange }
+import timeline { MeterChange, TempoChange, Timeline }
+import ./samples { most, over }
 
-pub fn over(numerator: Int, denominator: Int) -> Fraction {
-  Fraction(numerator, denominator) catch _ { panic("the denominator is positive") }
-}
+// The grid that has the most steps.
+pub const finest = 1_000_000_000
 
 // A change to a whole tempo, at a whole position.
 pub fn tempo(position: Int, per_minute: Int) -> TempoChange {
@@ -17,6 +17,12 @@ pub fn meter(bar: Int, beats: Int, unit: Int) -> MeterChange { MeterChange { bar
 pub fn steady() -> List<TempoChange> { [tempo(0, 120)] }
 
 pub fn common_time() -> List<MeterChange> { [meter(1, 4, 4)] }
+
+pub fn with_tempos(rate: Int, tempos: [TempoChange]) -> Timeline {
+  Timeline(rate, tempos, common_time())
+}
+
+pub fn with_meters(meters: [MeterChange]) -> Timeline { Timeline(48_000, steady(), meters) }
 
 pub fn three_tempos() -> List<TempoChange> {
   [tempo(0, 120), tempo(1, 90), TempoChange { position: over(7, 3), tempo: over(185, 2) }]
@@ -38,7 +44,6 @@ pub fn prime_tempos() -> List<TempoChange> {
 
 // The slowest and fastest tempos and the longest ones, at the closest and furthest positions.
 pub fn extreme_tempos() -> List<TempoChange> {
-  most = Int.max_value()
   [
     TempoChange { position: fraction.zero, tempo: over(1_000_000_000, 999_999_999) },
     TempoChange { position: over(1, most), tempo: over(10_000, 1) },
@@ -65,7 +70,7 @@ pub fn random_tempos(edit rng: random.Rng) -> List<TempoChange> {
   reach = [1, 10, 1_000_000][rng.below(3)]
   var positions = Set.of([fraction.zero])
   for _ in 0..rng.below(12) {
-    bottom = 1 + rng.below(if is_round { 8 } else { Int.max_value() / reach })
+    bottom = 1 + rng.below(if is_round { 8 } else { most / reach })
     positions.add(over(1 + rng.below(bottom * reach), bottom))
   }
 

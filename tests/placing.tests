@@ -2,16 +2,11 @@ import fraction { Fraction }
 import random
 import timeline { MeterChange, Place, Refusal, Timeline }
 import ./model
-import ./pieces { meter, over, prime_meters, random_meters, steady }
-import ./samples
+import ./pieces { meter, prime_meters, random_meters, with_meters }
+import ./samples { least, most, over }
 import ./slow_timeline
 
-const most = Int.max_value()
-const least = Int.min_value()
-
 fn mixed_meters() -> List<MeterChange> { [meter(1, 4, 4), meter(3, 7, 8), meter(5, 4, 3)] }
-
-fn with_meters(meters: [MeterChange]) -> Timeline { Timeline(48_000, steady(), meters) }
 
 fn place(bar: Int, beat: Int, top: Int = 0, bottom: Int = 1) -> Place {
   Place { bar, beat, part: over(top, bottom) }

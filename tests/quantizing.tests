@@ -2,20 +2,14 @@ import fraction { Fraction }
 import random
 import timeline { MeterChange, Refusal, Timeline }
 import ./model
-import ./pieces { meter, over, prime_meters, random_meters, steady }
-import ./samples
+import ./pieces { finest, meter, prime_meters, random_meters, with_meters }
+import ./samples { least, most, over }
 import ./slow_timeline
-
-const most = Int.max_value()
-const least = Int.min_value()
-const finest = 1_000_000_000
 
 // These bars start at 0, 7/8, 23/8 and 101/24.
 fn odd_meters() -> List<MeterChange> {
   [meter(1, 7, 8), meter(2, 4, 4), meter(4, 4, 3), meter(5, 4, 4)]
 }
-
-fn with_meters(meters: [MeterChange]) -> Timeline { Timeline(48_000, steady(), meters) }
 
 fn quantized(position: Fraction, grid: Int) -> Fraction {
   with_meters(odd_meters()).quantize(position, grid)

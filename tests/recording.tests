@@ -2,7 +2,8 @@
 import fraction { Fraction }
 import random
 import timeline { Timeline }
-import ./pieces { common_time, meter, over, steady, tempo }
+import ./pieces { meter, steady, tempo, with_tempos }
+import ./samples { over }
 import ./slow_timeline
 
 const readme: [u8] = embed "../README.md"
@@ -15,7 +16,7 @@ fn advised_grid() -> Int {
 }
 
 test "a hit that's played just before a tie goes to the earlier line" {
-  piece = Timeline(48_000, steady(), common_time())
+  piece = with_tempos(48_000, steady())
   fine = advised_grid()
   lines = [2990, 2999, 3000].map(tick => piece.quantize(piece.position_at(tick, fine), 16))
   expect "{lines}" == "[0, 0, 1/16]"
@@ -23,7 +24,7 @@ test "a hit that's played just before a tie goes to the earlier line" {
 }
 
 test "a coarser grid records that hit as the tie" {
-  expect Timeline(48_000, steady(), common_time()).position_at(2990, 3840) == over(1, 32)
+  expect with_tempos(48_000, steady()).position_at(2990, 3840) == over(1, 32)
 }
 
 fn distance(a: Fraction, b: Fraction) -> Fraction {

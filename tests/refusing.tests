@@ -1,9 +1,7 @@
 import fraction { Fraction }
 import timeline { MeterChange, Refusal, TempoChange, Timeline }
-import ./pieces { common_time, meter, over, steady, tempo }
-
-const most = Int.max_value()
-const least = Int.min_value()
+import ./pieces { common_time, meter, steady, tempo, with_tempos }
+import ./samples { least, most, over }
 
 fn refusal(rate: Int, tempos: [TempoChange], meters: [MeterChange]) -> Refusal? {
   _ = Timeline(rate, tempos, meters) catch Refusal(why) { return why }
@@ -119,7 +117,7 @@ test "a refused rate or grid is told its limits" {
   why = refusal(0, steady(), common_time()) else panic("the rate wasn't refused")
   expect "{why}" == "the rate has to be from 1 to 1,000,000 ticks a second"
 
-  piece = Timeline(48_000, steady(), common_time())
+  piece = with_tempos(48_000, steady())
   expect piece.quantize(fraction.zero, 0) fails Refusal.grid_out_of_range
   expect "{Refusal.grid_out_of_range}"
     == "the grid has to have from 1 to 1,000,000,000 steps to the whole note"

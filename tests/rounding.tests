@@ -1,8 +1,6 @@
 import fraction { Fraction }
 import ./model
-import ./samples
-
-const least = Int.min_value()
+import ./samples { least, most }
 
 fn expect_true_ticks(a: Fraction, rate: Int) {
   for rounding in Round.all {
@@ -28,7 +26,7 @@ test "ticks overflow only if the rounded answer doesn't fit" {
   expect Fraction(least, 3).to_ticks(-3) fails :overflow
 
   // This is half a tick past the largest Int.
-  expect Fraction(0xffff_ffff, 2).to_ticks(0x1_0000_0001, :floor) == Int.max_value()
+  expect Fraction(0xffff_ffff, 2).to_ticks(0x1_0000_0001, :floor) == most
   expect Fraction(0xffff_ffff, 2).to_ticks(0x1_0000_0001, :ceiling) fails :overflow
 }
 

@@ -2,7 +2,13 @@
 import fraction { Fraction }
 import random
 
-const most = Int.max_value()
+pub const most = Int.max_value()
+pub const least = Int.min_value()
+
+// Makes a fraction whose denominator is positive, and so has no failure to pass on.
+pub fn over(numerator: Int, denominator: Int) -> Fraction {
+  Fraction(numerator, denominator) catch _ { panic("the denominator is positive") }
+}
 
 // Small numbers, and those around the limits of a word and of a product. The largest Int is
 // 7 * 7 * 73 * 127 * 337 * 92737 * 649657, and 3_037_000_500 is the first whose square is larger.
@@ -25,9 +31,7 @@ const positive_edges: List<Int> = [
   most,
 ]
 
-pub fn edge_integers() -> List<Int> {
-  positive_edges + positive_edges.map(n => -n) + [0, Int.min_value()]
-}
+pub fn edge_integers() -> List<Int> { positive_edges + positive_edges.map(n => -n) + [0, least] }
 
 // Every distinct fraction of two edge integers.
 pub fn edge_fractions() -> List<Fraction> { all_fractions(edge_integers(), positive_edges) }
@@ -119,8 +123,4 @@ fn multiple_of(edit rng: random.Rng, factor: Int) -> Int {
 fn positive(edit rng: random.Rng, max_bits: Int) -> Int {
   bits = if rng.below(2) == 0 { max_bits } else { 1 + rng.below(max_bits) }
   1 + rng.below(most >> (63 - bits))
-}
-
-fn over(numerator: Int, denominator: Int) -> Fraction {
-  Fraction(numerator, denominator) catch _ { panic("the denominator is positive") }
 }

@@ -2,30 +2,26 @@ import big { Integer }
 import random
 import timeline { Refusal, TempoChange, Timeline }
 import ./model
-import ./pieces { common_time, over, prime_tempos, tempo, three_tempos }
-import ./samples
+import ./pieces { finest, prime_tempos, tempo, three_tempos, with_tempos }
+import ./samples { least, most, over }
 import ./slow_timeline
 
-const most = Int.max_value()
-const least = Int.min_value()
-const finest = 1_000_000_000
-
 test "a tick's position is rounded to the grid" {
-  piece = Timeline(48_000, three_tempos(), common_time())
+  piece = with_tempos(48_000, three_tempos())
   expect piece.position_at(139_000, 12) == over(4, 3)
   expect piece.position_at(139_000, 12, :ceiling) == over(17, 12)
   expect piece.position_at(139_000, 16) == over(21, 16)
 }
 
 test "a tie goes to the even step, unless it's asked to go away from zero" {
-  piece = Timeline(48_000, three_tempos(), common_time())
+  piece = with_tempos(48_000, three_tempos())
   ticks = [3000, 9000, -3000]
   expect "{ticks.map(tick => piece.position_at(tick, 16))}" == "[0, 1/8, 0]"
   expect "{ticks.map(tick => piece.position_at(tick, 16, :half_up))}" == "[1/16, 1/8, -1/16]"
 }
 
 test "a tick that's exactly on the grid is known to be, after a time that no Fraction holds" {
-  piece = Timeline(1, prime_tempos(), common_time())
+  piece = with_tempos(1, prime_tempos())
   expect piece.position_at(12, 240, each(Round.all)) == over(127, 20)
 }
 
@@ -35,27 +31,27 @@ test "two tempo changes may fall between one tick and the next" {
     TempoChange { position: over(1, 4), tempo: over(120, 1) },
     TempoChange { position: over(1, 2), tempo: over(60, 1) },
   ]
-  piece = Timeline(1, tempos, common_time())
+  piece = with_tempos(1, tempos)
   expect "{[0, 1, 2].map(tick => piece.position_at(tick, 16))}" == "[0, 9/16, 13/16]"
   expect piece.tick_of(over(1, 4)) == 0
   expect piece.tick_of(over(1, 2)) == 1 and piece.tick_of(over(1, 2), :floor) == 0
 }
 
 test "a grid has 1 to 1,000,000,000 steps" {
-  piece = Timeline(48_000, three_tempos(), common_time())
+  piece = with_tempos(48_000, three_tempos())
   expect piece.position_at(96_000, each(1, finest)) == over(1, 1)
   expect piece.position_at(0, each(0, -1, finest + 1, least, most)) fails Refusal.grid_out_of_range
 }
 
 test "a position can fit although its count of steps doesn't" {
   tick = each(least, most)
-  expect Timeline(1, [tempo(0, 240)], common_time()).position_at(tick, finest) == over(tick, 1)
-  expect Timeline(1, [tempo(0, 241)], common_time()).position_at(tick, 1) fails :overflow
+  expect with_tempos(1, [tempo(0, 240)]).position_at(tick, finest) == over(tick, 1)
+  expect with_tempos(1, [tempo(0, 241)]).position_at(tick, 1) fails :overflow
 }
 
 // This also tries the ticks around each change.
 fn expect_true_positions(rate: Int, tempos: [TempoChange], take ticks: List<Int>, grids: [Int]) {
-  piece = Timeline(rate, tempos, common_time())
+  piece = with_tempos(rate, tempos)
   for change in tempos {
     tick = piece.tick_of(change.position)
     ticks.extend([tick - 1, tick, tick + 1])

@@ -1,16 +1,9 @@
 import fraction { Fraction }
 import random
 import timeline { TempoChange, Timeline }
-import ./pieces { common_time, over, prime_tempos, tempo, three_tempos }
-import ./samples
+import ./pieces { prime_tempos, tempo, three_tempos, with_tempos }
+import ./samples { least, most, over }
 import ./slow_timeline
-
-const most = Int.max_value()
-const least = Int.min_value()
-
-fn with_tempos(rate: Int, tempos: [TempoChange]) -> Timeline {
-  Timeline(rate, tempos, common_time())
-}
 
 // A change on each beat, to top / bottom and then 1 / bottom faster each time.
 fn accelerando(count: Int, top: Int, bottom: Int) -> List<TempoChange> {
