@@ -21,19 +21,13 @@ test "fractions that differ by about 2^-126 are told apart" {
 }
 
 test "comparing agrees with the model at the edges" {
-  edges = samples.edge_fractions()
-  for a in edges {
-    for b in edges { expect_true_order(a, b) }
-  }
+  samples.each_pair(samples.edge_fractions(), expect_true_order)
 }
 
 test "comparing agrees with the model on small fractions" {
-  small = samples.small_fractions()
-  for a in small {
-    for b in small { expect_true_order(a, b) }
-  }
+  samples.each_pair(samples.small_fractions(), expect_true_order)
 }
 
 test "comparing agrees with the model on random fractions" (seed: Int) {
-  samples.each_random_pair(seed, (a, b) => expect_true_order(a, b))
+  samples.each_random_pair(seed, expect_true_order)
 }

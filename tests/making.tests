@@ -51,9 +51,9 @@ test "errors have messages" {
 }
 
 test "new agrees with the model at the edges" {
-  for n in samples.edge_integers() {
-    for d in samples.edge_integers() { expect outcome(() => Fraction(n, d)) == model.new(n, d) }
-  }
+  samples.each_pair(samples.edge_integers(), (n, d) => {
+    expect outcome(() => Fraction(n, d)) == model.new(n, d)
+  })
 }
 
 test "new agrees with the model on any integers" (n: Int, d: Int) {

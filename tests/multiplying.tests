@@ -38,32 +38,23 @@ test "nothing can be divided by zero" {
 }
 
 test "products agree with the model at the edges" {
-  edges = samples.edge_fractions()
-  for a in edges {
-    for b in edges { expect_true_products(a, b) }
-  }
+  samples.each_pair(samples.edge_fractions(), expect_true_products)
 }
 
 test "products agree with the model on small fractions" {
-  small = samples.small_fractions()
-  for a in small {
-    for b in small { expect_true_products(a, b) }
-  }
+  samples.each_pair(samples.small_fractions(), expect_true_products)
 }
 
 test "products agree with the model on random fractions" (seed: Int) {
-  samples.each_random_pair(seed, (a, b) => expect_true_products(a, b))
+  samples.each_random_pair(seed, expect_true_products)
 }
 
 test "products agree with the model where the tables end" {
-  near = samples.fractions_near_the_tables_limit()
-  for a in near {
-    for b in near { expect_true_products(a, b) }
-  }
+  samples.each_pair(samples.fractions_near_the_tables_limit(), expect_true_products)
 }
 
 test "products agree with the model on nested tuplets" (seed: Int) {
-  samples.each_musical_pair(seed, (a, b) => expect_true_products(a, b))
+  samples.each_musical_pair(seed, expect_true_products)
 }
 
 test "a division can always be multiplied back" (seed: Int) {

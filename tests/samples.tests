@@ -70,6 +70,13 @@ fn all_fractions(numerators: [Int], denominators: [Int]) -> List<Fraction> {
   found.keys()
 }
 
+// Calls `visit` with every pair of the items, both ways round, and with each item twice.
+pub fn each_pair<T, E>(items: [T], visit: fn(T, T) fails E) fails E {
+  for a in items {
+    for b in items { visit(a, b) }
+  }
+}
+
 // Calls `visit` with pairs of fractions whose parts have every length from 1 to 63 bits. Random
 // numbers seldom share a large factor, so some pairs are given one to cancel.
 pub fn each_random_pair<E>(seed: Int, visit: fn(Fraction, Fraction) fails E) fails E {
