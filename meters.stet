@@ -182,7 +182,7 @@ pub fn MeterMap.new(changes: [MeterChange]) -> MeterMap fails fraction.Error {
     invariant barlines.size == index and are_barlines(barlines, changes, index)
 
     meter = changes[index - 1]
-    proof barlines_are_unique(barlines, changes, index)
+    proof meter_starts_are_unique(barlines, changes, index)
     barlines.push(
       barline_after(barlines[index - 1], (changes[index].bar - meter.bar) * meter.beats, meter.unit)
     )

@@ -137,11 +137,12 @@ fn Slope.new(rate: Int, tempo: Fraction) -> Slope {
   Slope { rise: 2 * 240 * rate * tempo.denominator, run: 2 * tempo.numerator }
 }
 
-type Line { slope: Slope, offset: Summary }
+// The graph of time against position is straight while one tempo holds, and this is that piece.
+type Segment { slope: Slope, offset: Summary }
   claim @slope.run % 2 == 0 and @slope.rise % 2 == 0 and -(1 << 94) <= @offset.whole <= 1 << 94
 
 // The offset and the product are added in halves, which keeps all that rounding needs to know.
-inline fn Line.tick_of(self, position: Fraction, rounding: Round) -> i128 {
+inline fn Segment.tick_of(self, position: Fraction, rounding: Round) -> i128 {
   claim @slope.time(@offset.number, position).gives(result, rounding)
 
   top = 2 * i128(position.numerator) * @slope.rise + @offset.rest_in_halves(position.denominator)
@@ -150,7 +151,7 @@ inline fn Line.tick_of(self, position: Fraction, rounding: Round) -> i128 {
   round(halves, @slope.run, rounding)
 }
 
-fn Line.steps_at(self, tick: Int, grid: Grid, rounding: Round) -> i128 {
+fn Segment.steps_at(self, tick: Int, grid: Grid, rounding: Round) -> i128 {
   claim @slope.position(@offset.number, tick).times(grid, 1).gives(result, rounding)
 
   halves = 2 * grid * (i128(tick) * @slope.run - @offset.whole) - @offset.rest_in_halves(grid)
@@ -175,20 +176,20 @@ inline fn divide_halves(halves: i128, divisor: Int) -> i128 {
   2 * whole + Int(2 * whole * divisor != halves)
 }
 
-// A line's offset in full, as top / bottom. It gains up to 94 bits at each change, as reducing it
-// would cost more than it saves.
+// A segment's offset in full, as top / bottom. It gains up to 94 bits at each change, as reducing
+// it would cost more than it saves.
 type Offset { top: Integer, bottom: Integer }
 
 spec fn Offset.value(self) -> Ratio { Ratio { top: @top.value(), bottom: @bottom.value() } }
 
-fn Line.new(slope: Slope, offset: Offset) -> Line {
+fn Segment.new(slope: Slope, offset: Offset) -> Segment {
   proved require slope.run % 2 == 0 and slope.rise % 2 == 0 and is_bounded(offset.value())
   claim result.slope == slope and result.offset.number == offset.value()
 
-  Line { slope, offset: Summary(offset.top, offset.bottom) }
+  Segment { slope, offset: Summary(offset.top, offset.bottom) }
 }
 
-// Returns the offset of the next line, which meets this one at `position`.
+// Returns the offset of the next segment, which meets this one at `position`.
 fn Offset.next(self, slope: Slope, position: Fraction, next_slope: Slope) -> Offset {
   proved require @value().bottom > 0
   claim next_slope.time(result.value(), position).equals(slope.time(@value(), position))
@@ -201,7 +202,7 @@ fn Offset.next(self, slope: Slope, position: Fraction, next_slope: Slope) -> Off
     bottom: @bottom.mul_int(position.denominator).mul_int(slope.run),
   }
 
-  proof line_meets(
+  proof segment_meets(
     next_slope,
     next.value(),
     position,
@@ -211,49 +212,49 @@ fn Offset.next(self, slope: Slope, position: Fraction, next_slope: Slope) -> Off
   next
 }
 
-// Each change holds along the line that has its index. Its first tick is the first that isn't
+// Each change holds along the segment that has its index. Its first tick is the first that isn't
 // before it, so changes that are less than a tick apart may have the same one.
 pub type TempoMap {
   pub readonly rate: ProofOnly<Int>,
   pub readonly changes: List<TempoChange>,
-  lines: List<Line>,
+  segments: List<Segment>,
   first_ticks: List<i128>,
 }
   claim are_good(@rate, @changes)
-    and are_lines(@lines, @first_ticks, @rate, @changes, @changes.size)
+    and are_segments(@segments, @first_ticks, @rate, @changes, @changes.size)
 
 pub fn TempoMap.new(rate: Int, changes: [TempoChange]) -> TempoMap {
   proved require are_good(rate, changes)
   claim result.rate == rate and result.changes == changes
 
-  var lines = List<Line>(), first_ticks = List<i128>()
+  var segments = List<Segment>(), first_ticks = List<i128>()
   var offset = Offset { top: Integer.from_int(0), bottom: Integer.from_int(1) }
   for index, change in changes {
-    // The lines so far are right, and `offset` is the last one's.
-    invariant are_lines(lines, first_ticks, rate, changes, index)
+    // The segments so far are right, and `offset` is the last one's.
+    invariant are_segments(segments, first_ticks, rate, changes, index)
     invariant offset.value()
-      == if index == 0 { ratios.whole(0) } else { lines[index - 1].offset.number }
+      == if index == 0 { ratios.whole(0) } else { segments[index - 1].offset.number }
 
     slope = Slope(rate, change.tempo)
     if index > 0 {
-      offset = offset.next(lines[index - 1].slope, change.position, slope)
+      offset = offset.next(segments[index - 1].slope, change.position, slope)
     }
 
-    proof line_starts_on_time(lines, first_ticks, rate, changes, index, slope, offset.value())
+    proof segment_starts_on_time(segments, first_ticks, rate, changes, index, slope, offset.value())
     proof offset_is_bounded(rate, changes, index, slope, offset.value())
-    line = Line(slope, offset)
-    first_tick = line.tick_of(change.position, :ceiling)
+    segment = Segment(slope, offset)
+    first_tick = segment.tick_of(change.position, :ceiling)
     proof ratios.equals_give_the_same(
       slope.time(offset.value(), change.position),
       start_time(rate, changes, index),
       first_tick,
       :ceiling,
     )
-    lines.push(line)
+    segments.push(segment)
     first_ticks.push(first_tick)
   }
 
-  TempoMap { rate: proof_only(rate), changes, lines, first_ticks }
+  TempoMap { rate: proof_only(rate), changes, segments, first_ticks }
 }
 
 pub fn TempoMap.tick_of(self, position: Fraction, rounding: Round) -> i128 {
@@ -262,8 +263,8 @@ pub fn TempoMap.tick_of(self, position: Fraction, rounding: Round) -> i128 {
   started = @changes.partition_point(change => not position.is_less_than(change.position))
   index = max(started - 1, 0)
   proof only_one_holds(@rate, @changes, position, index)
-  proof line_gives_time(self, index, position, rounding)
-  @lines[index].tick_of(position, rounding)
+  proof segment_gives_time(self, index, position, rounding)
+  @segments[index].tick_of(position, rounding)
 }
 
 // Returns a tick's position, as a number of the grid's steps from 0.
@@ -273,6 +274,6 @@ pub fn TempoMap.steps_at(self, tick: Int, grid: Grid, rounding: Round) -> i128 {
   started = @first_ticks.partition_point(first => first <= tick)
   proof only_one_has_tick(self, tick, started)
   index = max(started - 1, 0)
-  proof line_gives_steps(self, index, tick, grid, rounding)
-  @lines[index].steps_at(tick, grid, rounding)
+  proof segment_gives_steps(self, index, tick, grid, rounding)
+  @segments[index].steps_at(tick, grid, rounding)
 }

@@ -28,7 +28,7 @@ proof fn position_is_unique(
   fraction.equal_values_look_identical(a, b)
 }
 
-proof fn barline_is_unique(
+proof fn meter_start_is_unique(
   a: [Fraction],
   b: [Fraction],
   changes: [MeterChange],
@@ -43,7 +43,7 @@ proof fn barline_is_unique(
   claim a[i] == b[i]
 
   if i > 0 {
-    barline_is_unique(a, b, changes, count, i - 1)
+    meter_start_is_unique(a, b, changes, count, i - 1)
     position_is_unique(
       a[i],
       b[i],
@@ -55,12 +55,12 @@ proof fn barline_is_unique(
   }
 }
 
-proof fn barlines_are_unique(barlines: [Fraction], changes: [MeterChange], count: Int) {
+proof fn meter_starts_are_unique(barlines: [Fraction], changes: [MeterChange], count: Int) {
   require are_good(changes), are_barlines(barlines, changes, count)
   claim every others: List<Fraction> {
     if are_barlines(others, changes, changes.size) { others[count - 1] == barlines[count - 1] }
   } by {
-    barline_is_unique(barlines, others, changes, count, count - 1)
+    meter_start_is_unique(barlines, others, changes, count, count - 1)
   }
 }
 

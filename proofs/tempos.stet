@@ -1,12 +1,12 @@
-// Why each line gives the time that adding up every earlier tempo would.
+// Why each segment gives the time that adding up every earlier tempo would.
 part of tempos
 
 spec fn Slope.is_for(self, rate: Int, tempo: Fraction) -> Bool {
   @rise == 2 * (240 * rate * tempo.denominator) and @run == 2 * tempo.numerator
 }
 
-// The line has the change's tempo, and reaches its position at the right time.
-spec fn is_line(
+// The segment has the change's tempo, and reaches its position at the right time.
+spec fn is_segment(
   slope: Slope,
   offset: Ratio,
   rate: Int,
@@ -21,15 +21,15 @@ spec fn is_line(
     and slope.time(offset, change.position).equals(start_time(rate, changes, index))
 }
 
-spec fn are_lines(
-  lines: [Line],
+spec fn are_segments(
+  segments: [Segment],
   first_ticks: [i128],
   rate: Int,
   changes: [TempoChange],
   count: Int,
 ) -> Bool {
-  lines.size == count and first_ticks.size == count and every i in 0..count {
-    is_line(lines[i].slope, lines[i].offset.number, rate, changes, i)
+  segments.size == count and first_ticks.size == count and every i in 0..count {
+    is_segment(segments[i].slope, segments[i].offset.number, rate, changes, i)
       and start_time(rate, changes, i).gives(first_ticks[i], :ceiling)
   }
 }
@@ -38,29 +38,35 @@ spec fn is_bounded(offset: Ratio) -> Bool {
   max(offset.top, -offset.top) < (1 << 94) * offset.bottom
 }
 
-proof fn time_in_halves(line: Line, position: Fraction, top: Int, halves: Int, rounding: Round) {
-  spec rest = line.offset.rest().times(position.denominator, 1)
-  spec product = position.numerator * line.slope.rise
+proof fn time_in_halves(
+  segment: Segment,
+  position: Fraction,
+  top: Int,
+  halves: Int,
+  rounding: Round,
+) {
+  spec rest = segment.offset.rest().times(position.denominator, 1)
+  spec product = position.numerator * segment.slope.rise
 
   require rest.is_halves(top - 2 * product)
-  require ratios.is_halved_quotient(halves - 2 * line.offset.whole, top, position.denominator)
+  require ratios.is_halved_quotient(halves - 2 * segment.offset.whole, top, position.denominator)
 
   claim every tick: i128 {
-    if words.rounds_to(tick, halves, 2 * line.slope.run, rounding) {
-      line.slope.time(line.offset.number, position).gives(tick, rounding)
+    if words.rounds_to(tick, halves, 2 * segment.slope.run, rounding) {
+      segment.slope.time(segment.offset.number, position).gives(tick, rounding)
     }
   } by {
     spec sum = ratios.whole(product).plus(rest)
     spec share = sum.times(1, position.denominator)
-    spec total = ratios.whole(line.offset.whole).plus(share)
-    ratios.dividing_halves(sum, top, position.denominator, halves - 2 * line.offset.whole)
-    ratios.halves_give_the_same(total, halves, line.slope.run, tick, rounding)
-    prove total.times(1, line.slope.run) == line.slope.time(line.offset.number, position)
+    spec total = ratios.whole(segment.offset.whole).plus(share)
+    ratios.dividing_halves(sum, top, position.denominator, halves - 2 * segment.offset.whole)
+    ratios.halves_give_the_same(total, halves, segment.slope.run, tick, rounding)
+    prove total.times(1, segment.slope.run) == segment.slope.time(segment.offset.number, position)
   }
 }
 
-// A line that's right where its tempo starts is right everywhere.
-proof fn line_follows_tempo(
+// A segment that's right where its tempo starts is right everywhere.
+proof fn segment_follows_tempo(
   slope: Slope,
   offset: Ratio,
   start: Ratio,
@@ -76,7 +82,7 @@ proof fn line_follows_tempo(
   spec first = slope.time(offset, change.position)
   spec notes = exact(position).minus(exact(change.position))
   spec taken = notes.times(240 * rate * change.tempo.denominator, change.tempo.numerator)
-  line_rises(
+  segment_rises(
     slope,
     offset,
     change.position,
@@ -87,7 +93,7 @@ proof fn line_follows_tempo(
   ratios.adding_to_equals(first, start, taken)
 }
 
-proof fn line_rises(
+proof fn segment_rises(
   slope: Slope,
   offset: Ratio,
   from: Fraction,
@@ -115,15 +121,15 @@ proof fn sum_is(a: Ratio, b: Ratio, sum: Ratio, k: Int, m: Int, p: Int, q: Int) 
   claim sum.equals(a.plus(b))
 }
 
-// This is how `Offset.next` makes a line reach a position at a given time.
-proof fn line_meets(slope: Slope, offset: Ratio, position: Fraction, time: Ratio, factor: Int) {
+// This is how `Offset.next` makes a segment reach a position at a given time.
+proof fn segment_meets(slope: Slope, offset: Ratio, position: Fraction, time: Ratio, factor: Int) {
   require factor > 0, time.bottom == factor * position.denominator, offset.bottom == time.bottom
   require offset.top == time.top * slope.run - factor * position.numerator * slope.rise
   claim slope.time(offset, position).equals(time)
 }
 
-proof fn line_starts_on_time(
-  lines: [Line],
+proof fn segment_starts_on_time(
+  segments: [Segment],
   first_ticks: [i128],
   rate: Int,
   changes: [TempoChange],
@@ -133,22 +139,23 @@ proof fn line_starts_on_time(
 ) {
   require are_good(rate, changes),
     0 <= index < changes.size,
-    are_lines(lines, first_ticks, rate, changes, index)
+    are_segments(segments, first_ticks, rate, changes, index)
   require slope.is_for(rate, changes[index].tempo)
   require if index == 0 {
     offset == ratios.whole(0)
   } else {
-    slope.time(offset, changes[index].position)
-      .equals(lines[index - 1].slope.time(lines[index - 1].offset.number, changes[index].position))
+    slope.time(offset, changes[index].position).equals(
+      segments[index - 1].slope.time(segments[index - 1].offset.number, changes[index].position)
+    )
   }
 
-  claim is_line(slope, offset, rate, changes, index)
+  claim is_segment(slope, offset, rate, changes, index)
   claim slope.time(offset, changes[index].position).equals(start_time(rate, changes, index))
 
   if index > 0 {
-    spec last = lines[index - 1]
+    spec last = segments[index - 1]
     spec position = changes[index].position
-    line_follows_tempo(
+    segment_follows_tempo(
       last.slope,
       last.offset.number,
       start_time(rate, changes, index - 1),
@@ -234,7 +241,7 @@ proof fn offset_is_bounded(
 ) {
   require are_good(rate, changes),
     0 <= index < changes.size,
-    is_line(slope, offset, rate, changes, index)
+    is_segment(slope, offset, rate, changes, index)
   claim is_bounded(offset)
 
   spec start = start_time(rate, changes, index)
@@ -259,27 +266,32 @@ proof fn only_one_holds(rate: Int, changes: [TempoChange], position: Fraction, i
   if last > index { positions_are_in_order(rate, changes, index + 1, last) }
 }
 
-proof fn line_gives_time(map: TempoMap, index: Int, position: Fraction, rounding: Round) {
+proof fn segment_gives_time(map: TempoMap, index: Int, position: Fraction, rounding: Round) {
   require 0 <= index < map.changes.size, change_at(map.changes, position) == index
 
-  spec line = map.lines[index]
+  spec segment = map.segments[index]
   spec time = time_of(map.rate, map.changes, position)
 
   claim every tick: i128 {
-    if line.slope.time(line.offset.number, position).gives(tick, rounding) {
+    if segment.slope.time(segment.offset.number, position).gives(tick, rounding) {
       time.gives(tick, rounding)
     }
   } by {
-    prove is_line(line.slope, line.offset.number, map.rate, map.changes, index)
-    line_follows_tempo(
-      line.slope,
-      line.offset.number,
+    prove is_segment(segment.slope, segment.offset.number, map.rate, map.changes, index)
+    segment_follows_tempo(
+      segment.slope,
+      segment.offset.number,
       start_time(map.rate, map.changes, index),
       map.rate,
       map.changes[index],
       position,
     )
-    ratios.equals_give_the_same(line.slope.time(line.offset.number, position), time, tick, rounding)
+    ratios.equals_give_the_same(
+      segment.slope.time(segment.offset.number, position),
+      time,
+      tick,
+      rounding,
+    )
   }
 }
 
@@ -344,21 +356,21 @@ pub proof fn times_are_in_order(rate: Int, changes: [TempoChange], a: Fraction, 
   }
 }
 
-proof fn steps_in_halves(line: Line, tick: Int, grid: Int, halves: Int, rounding: Round) {
-  spec rest = line.offset.rest().times(grid, 1)
-  spec product = grid * (tick * line.slope.run - line.offset.whole)
+proof fn steps_in_halves(segment: Segment, tick: Int, grid: Int, halves: Int, rounding: Round) {
+  spec rest = segment.offset.rest().times(grid, 1)
+  spec product = grid * (tick * segment.slope.run - segment.offset.whole)
 
   require rest.is_halves(2 * product - halves)
 
   claim every steps: i128 {
-    if words.rounds_to(steps, halves, 2 * line.slope.rise, rounding) {
-      line.slope.position(line.offset.number, tick).times(grid, 1).gives(steps, rounding)
+    if words.rounds_to(steps, halves, 2 * segment.slope.rise, rounding) {
+      segment.slope.position(segment.offset.number, tick).times(grid, 1).gives(steps, rounding)
     }
   } by {
     spec total = ratios.whole(product).minus(rest)
-    ratios.halves_give_the_same(total, halves, line.slope.rise, steps, rounding)
-    prove total.times(1, line.slope.rise)
-      == line.slope.position(line.offset.number, tick).times(grid, 1)
+    ratios.halves_give_the_same(total, halves, segment.slope.rise, steps, rounding)
+    prove total.times(1, segment.slope.rise)
+      == segment.slope.position(segment.offset.number, tick).times(grid, 1)
   }
 }
 
@@ -385,8 +397,15 @@ proof fn only_one_has_tick(map: TempoMap, tick: Int, started: Int) {
   }
 }
 
-// From any point on a line, the rest of the way to a tick is at the line's slope.
-proof fn line_runs(slope: Slope, offset: Ratio, from: Fraction, tick: Int, top: Int, bottom: Int) {
+// From any point on a segment, the rest of the way to a tick is at the segment's slope.
+proof fn segment_runs(
+  slope: Slope,
+  offset: Ratio,
+  from: Fraction,
+  tick: Int,
+  top: Int,
+  bottom: Int,
+) {
   spec ticks = ratios.whole(tick).minus(slope.time(offset, from))
   spec sum = exact(from).plus(ticks.times(bottom, top))
 
@@ -399,7 +418,7 @@ proof fn line_runs(slope: Slope, offset: Ratio, from: Fraction, tick: Int, top: 
   prove sum.bottom == factor * slope.position(offset, tick).bottom
 }
 
-proof fn line_leads_to_position(
+proof fn segment_leads_to_position(
   slope: Slope,
   offset: Ratio,
   start: Ratio,
@@ -417,7 +436,7 @@ proof fn line_leads_to_position(
   spec from_first = ratios.whole(tick).minus(first)
   spec from_start = ratios.whole(tick).minus(start)
   spec notes = from_first.times(change.tempo.numerator, pace)
-  line_runs(slope, offset, change.position, tick, pace, change.tempo.numerator)
+  segment_runs(slope, offset, change.position, tick, pace, change.tempo.numerator)
   ratios.adding_to_equals(
     notes,
     from_start.times(change.tempo.numerator, pace),
@@ -430,26 +449,26 @@ proof fn line_leads_to_position(
   )
 }
 
-proof fn line_gives_steps(map: TempoMap, index: Int, tick: Int, grid: Int, rounding: Round) {
+proof fn segment_gives_steps(map: TempoMap, index: Int, tick: Int, grid: Int, rounding: Round) {
   require 0 <= index < map.changes.size, change_at_tick(map.rate, map.changes, tick) == index
 
-  spec line = map.lines[index]
-  spec on_line = line.slope.position(line.offset.number, tick)
+  spec segment = map.segments[index]
+  spec on_segment = segment.slope.position(segment.offset.number, tick)
   spec position = position_at(map.rate, map.changes, tick)
 
   claim every steps: i128 {
-    if on_line.times(grid, 1).gives(steps, rounding) {
+    if on_segment.times(grid, 1).gives(steps, rounding) {
       position.times(grid, 1).gives(steps, rounding)
     }
   } by {
-    line_leads_to_position(
-      line.slope,
-      line.offset.number,
+    segment_leads_to_position(
+      segment.slope,
+      segment.offset.number,
       start_time(map.rate, map.changes, index),
       map.rate,
       map.changes[index],
       tick,
     )
-    ratios.equals_give_the_same(on_line.times(grid, 1), position.times(grid, 1), steps, rounding)
+    ratios.equals_give_the_same(on_segment.times(grid, 1), position.times(grid, 1), steps, rounding)
   }
 }
