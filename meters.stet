@@ -3,13 +3,9 @@ part proofs/meters, proofs/lines
 
 import ./divisors
 import ./fraction { Fraction }
+import ./limits { Grid, last_bar, max_beats, max_changes, max_unit }
 import ./ratios { Ratio, exact }
 import ./refusals { MeterFault, Refusal }
-import ./tempos { Grid }
-
-const max_changes = 10_000
-const last_bar = 1_000_000
-const max_beats = 1_000
 
 // From this bar on, there are `beats` beats in a bar, and `unit` of them in a whole note.
 pub data MeterChange { bar: Int, beats: Int, unit: Int }
@@ -87,7 +83,7 @@ fn fault_at(changes: [MeterChange], index: Int) -> MeterFault? {
   if index > 0 and bar <= changes[index - 1].bar { return :out_of_order }
   if bar > last_bar { return :too_late }
   if not (1 <= beats <= max_beats) { return :beats_out_of_range }
-  if not (1 <= unit <= max_beats) { :unit_out_of_range } else { none }
+  if not (1 <= unit <= max_unit) { :unit_out_of_range } else { none }
 }
 
 // Each change starts at the barline that has its index.
@@ -233,7 +229,7 @@ pub fn MeterMap.place_of(self, position: Fraction) -> Place fails fraction.Error
 // from the meter's barline may not fit in a Fraction when the answer does.
 fn beats_since(barline: Fraction, position: Fraction, unit: Int) -> (i128, Fraction)
     fails fraction.Error {
-  proved require 1 <= unit <= 1000
+  proved require 1 <= unit <= max_unit
   claim if succeeds { -(1 << 80) < result.0 < 1 << 80 }
   claim if succeeds {
     is_part(result.1) and is_beats_after(position, barline, result.0, result.1, unit)
@@ -276,7 +272,7 @@ pub fn MeterMap.position_of(self, place: Place) -> Fraction fails Refusal | frac
 
 fn after_beats(barline: Fraction, whole: i128, part: Fraction, unit: Int) -> Fraction
     fails fraction.Error {
-  proved require -(1 << 80) < whole < 1 << 80, is_part(part), 1 <= unit <= 1000
+  proved require -(1 << 80) < whole < 1 << 80, is_part(part), 1 <= unit <= max_unit
   claim if succeeds { is_beats_after(result, barline, whole, part, unit) }
   claim if fails {
     fails :overflow
@@ -302,7 +298,7 @@ fn after_beats(barline: Fraction, whole: i128, part: Fraction, unit: Int) -> Fra
 
 // Returns position * unit, as a whole number and a part from 0 to below 1.
 fn in_beats(position: Fraction, unit: Int) -> (i128, Fraction) fails fraction.Error {
-  proved require 1 <= unit <= 1000
+  proved require 1 <= unit <= max_unit
   claim succeeds and -(1 << 74) < result.0 < 1 << 74 and is_part(result.1)
   claim succeeds and is_mixed(result.0, result.1, position.numerator * unit, position.denominator)
 
@@ -314,7 +310,7 @@ fn in_beats(position: Fraction, unit: Int) -> (i128, Fraction) fails fraction.Er
 // Returns (whole + rest) / unit. Nothing in `top` cancels with rest's denominator, so if a step
 // overflows, the answer does too.
 fn from_beats(whole: i128, rest: Fraction, unit: Int) -> Fraction fails fraction.Error {
-  proved require 1 <= unit <= 1000
+  proved require 1 <= unit <= max_unit
   claim if succeeds {
     is_mixed(whole, rest, result.numerator * unit, result.denominator)
   }
@@ -398,7 +394,7 @@ fn floor_of_gap(start: Fraction, end: Fraction, scale: Int) -> i128 {
 // Returns the line, in grains, for a position that's so many whole half grains into its bar. That
 // may be the next barline, where the bar's last step ends.
 fn nearest_line(halves: Int, step: Int, bar_length: Int) -> Int {
-  proved require 1 <= step <= 1000, 0 <= halves < 2 * bar_length, bar_length < 1 << 40
+  proved require 1 <= step <= max_unit, 0 <= halves < 2 * bar_length, bar_length < 1 << 40
   claim 0 <= result <= bar_length and -step <= halves - 2 * result < step
 
   earlier = halves / (2 * step) * step

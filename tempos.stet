@@ -3,18 +3,11 @@ part proofs/tempos
 
 import big { Integer }
 import ./fraction { Fraction }
+import ./limits { Grid, last_position, max_changes, max_rate, max_tempo, max_tempo_numerator }
 import ./ratios { Ratio, exact }
 import ./refusals { Refusal, TempoFault }
 import ./summaries { Summary }
 import ./words
-
-const max_rate = 1_000_000
-const max_changes = 10_000
-const last_position = 1_000_000
-const max_tempo = 10_000
-const max_tempo_numerator = 1_000_000_000
-
-pub type Grid = Int where 1 <= it <= 1_000_000_000
 
 // From this position on, there are `tempo` quarter notes a minute, whatever the meter.
 pub data TempoChange { position: Fraction, tempo: Fraction }

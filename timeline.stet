@@ -7,10 +7,11 @@ pub module
 must not panic
 
 import ./fraction { Fraction }
+import ./limits { Grid }
 import ./meters { MeterMap }
 import ./ratios
 import ./refusals
-import ./tempos { Grid, TempoMap }
+import ./tempos { TempoMap }
 
 pub type TempoChange = tempos.TempoChange
 pub type MeterChange = meters.MeterChange
@@ -22,6 +23,9 @@ pub type MeterFault = refusals.MeterFault
 // A change holds until the next, and the last holds for ever. The first tempo and meter also reach
 // back before 0, for a count-in.
 pub type Timeline { tempo_map: TempoMap, meter_map: MeterMap }
+
+// The claims' own statement of the limit that the code has in `Grid`.
+spec fn is_grid(grid: Int) -> Bool { 1 <= grid <= 1_000_000_000 }
 
 // The place's bar has its beat, and its part is from 0 to below 1.
 pub spec fn Timeline.has(self, place: Place) -> Bool { @meter_map.has(place) }
@@ -89,18 +93,17 @@ pub fn Timeline.tick_of(self, position: Fraction, rounding: Round = :half_even) 
 pub fn Timeline.position_at(self, tick: Int, grid: Int, rounding: Round = :half_even) -> Fraction
     fails Refusal | fraction.Error {
   spec exact_steps = tempos.position_at(@tempo_map.rate, @tempo_map.changes, tick).times(grid, 1)
-  spec is_good = 1 <= grid <= 1_000_000_000
 
   claim never allocates
   claim terminates
-  claim (fails Refusal) == not is_good
+  claim (fails Refusal) == not is_grid(grid)
   claim if succeeds {
     any n: i128 {
       exact_steps.gives(n, rounding) and result.is_exactly(n, grid)
     }
   }
 
-  claim if fails and is_good {
+  claim if fails and is_grid(grid) {
     fails :overflow and any n: i128 {
       exact_steps.gives(n, rounding) and not fraction.fits(n, grid)
     }
@@ -140,17 +143,15 @@ pub fn Timeline.position_of(self, place: Place) -> Fraction fails Refusal | frac
 // to the whole note. A bar's last step may be short, and a tie goes to the later line.
 pub fn Timeline.quantize(self, position: Fraction, grid: Int) -> Fraction
     fails Refusal | fraction.Error {
-  spec is_good = 1 <= grid <= 1_000_000_000
-
   claim never allocates
   claim never panics
   claim terminates
-  claim (fails Refusal) == not is_good
+  claim (fails Refusal) == not is_grid(grid)
   claim if succeeds { @is_nearest(result, position, grid) }
 
   // However the bars fall, a hit never moves by more than half a step.
   claim if succeeds { meters.is_within_half_a_step(result, position, grid) }
-  claim if fails and is_good {
+  claim if fails and is_grid(grid) {
     fails :overflow and every line: Fraction { not @is_nearest(line, position, grid) }
   }
 
@@ -193,7 +194,7 @@ pub proof fn place_leads_back(piece: Timeline, position: Fraction) {
 
 // A position that's already on a line stays just where it is.
 pub proof fn lines_stay(piece: Timeline, position: Fraction, grid: Int) {
-  require 1 <= grid <= 1_000_000_000, piece.is_line(position, grid)
+  require is_grid(grid), piece.is_line(position, grid)
   claim piece.quantize(position, grid) == position
 
   meters.line_is_its_own_nearest(piece.meter_map, position, grid)
@@ -204,7 +205,7 @@ pub proof fn lines_stay(piece: Timeline, position: Fraction, grid: Int) {
 
 // So does the start of any bar, as `place_of` and `position_of` find it.
 pub proof fn barlines_stay(piece: Timeline, bar: Int, position: Fraction, grid: Int) {
-  require 1 <= grid <= 1_000_000_000
+  require is_grid(grid)
   require piece.is_at(Place { bar, beat: 1, part: fraction.zero }, position)
   claim piece.quantize(position, grid) == position
 

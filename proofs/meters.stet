@@ -301,7 +301,7 @@ proof fn rest_is_exact(
 proof fn top_fits(whole: Int, rest: Fraction, unit: Int) {
   spec top = whole * rest.denominator + rest.numerator
 
-  require 1 <= unit <= 1000
+  require 1 <= unit <= max_unit
 
   claim every position: Fraction {
     if is_mixed(whole, rest, position.numerator * unit, position.denominator) {
