@@ -6,6 +6,7 @@ import ./fraction { Fraction }
 import ./limits { Grid, last_bar, max_beats, max_changes, max_unit }
 import ./ratios { Ratio, exact }
 import ./refusals { MeterFault, Refusal }
+import ./searching { index_in_force }
 
 // From this bar on, there are `beats` beats in a bar, and `unit` of them in a whole note.
 pub data MeterChange { bar: Int, beats: Int, unit: Int }
@@ -204,7 +205,7 @@ fn barline_after(start: Fraction, beats: Int, unit: Int) -> Fraction fails fract
 fn MeterMap.meter_at(self, position: Fraction) -> Int {
   claim 0 <= result < @changes.size and is_in_meter(@barlines, position, result)
 
-  max(@barlines.partition_point(barline => not position.is_less_than(barline)) - 1, 0)
+  index_in_force(@barlines, barline => not position.is_less_than(barline))
 }
 
 pub fn MeterMap.place_of(self, position: Fraction) -> Place fails fraction.Error {
@@ -261,7 +262,7 @@ pub fn MeterMap.position_of(self, place: Place) -> Fraction fails Refusal | frac
     fails :overflow and every position: Fraction { not @is_at(place, position) }
   }
 
-  index = max(@changes.partition_point(change => change.bar <= place.bar) - 1, 0)
+  index = index_in_force(@changes, change => change.bar <= place.bar)
   proof bars_are_in_order(@changes)
   meter = @changes[index]
   if not (1 <= place.beat <= meter.beats) { fail Refusal.no_such_beat }

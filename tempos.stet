@@ -6,6 +6,7 @@ import ./fraction { Fraction }
 import ./limits { Grid, last_position, max_changes, max_rate, max_tempo, max_tempo_numerator }
 import ./ratios { Ratio, exact }
 import ./refusals { Refusal, TempoFault }
+import ./searching { index_in_force }
 import ./summaries { Summary }
 import ./words
 
@@ -253,8 +254,7 @@ pub fn TempoMap.new(rate: Int, changes: [TempoChange]) -> TempoMap {
 pub fn TempoMap.tick_of(self, position: Fraction, rounding: Round) -> i128 {
   claim time_of(@rate, @changes, position).gives(result, rounding)
 
-  started = @changes.partition_point(change => not position.is_less_than(change.position))
-  index = max(started - 1, 0)
+  index = index_in_force(@changes, change => not position.is_less_than(change.position))
   proof only_one_holds(@rate, @changes, position, index)
   proof segment_gives_time(self, index, position, rounding)
   @segments[index].tick_of(position, rounding)
@@ -264,9 +264,8 @@ pub fn TempoMap.tick_of(self, position: Fraction, rounding: Round) -> i128 {
 pub fn TempoMap.steps_at(self, tick: Int, grid: Grid, rounding: Round) -> i128 {
   claim position_at(@rate, @changes, tick).times(grid, 1).gives(result, rounding)
 
-  started = @first_ticks.partition_point(first => first <= tick)
-  proof only_one_has_tick(self, tick, started)
-  index = max(started - 1, 0)
+  index = index_in_force(@first_ticks, first => first <= tick)
+  proof only_one_has_tick(self, tick, index)
   proof segment_gives_steps(self, index, tick, grid, rounding)
   @segments[index].steps_at(tick, grid, rounding)
 }

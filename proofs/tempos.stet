@@ -381,19 +381,25 @@ proof fn first_tick_stands_in(map: TempoMap, tick: Int, index: Int) {
     == start_time(map.rate, map.changes, index).is_at_most(ratios.whole(tick))
 }
 
-proof fn only_one_has_tick(map: TempoMap, tick: Int, started: Int) {
-  spec index = max(started - 1, 0)
+proof fn only_one_has_tick(map: TempoMap, tick: Int, index: Int) {
+  require 0 <= index < map.changes.size
 
-  require 0 <= started <= map.changes.size, started == 0 or map.first_ticks[started - 1] <= tick
-  require started == map.changes.size or tick < map.first_ticks[started]
+  spec is_count_in = tick < map.first_ticks[index]
+
+  require if is_count_in {
+    index == 0
+  } else {
+    index == map.changes.size - 1 or tick < map.first_ticks[index + 1]
+  }
 
   claim change_at_tick(map.rate, map.changes, tick) == index
 
   spec last = change_at_tick(map.rate, map.changes, tick)
   prove range_list(0, map.changes.size)[index] == index
   if last > index {
-    first_tick_stands_in(map, tick, started)
-    starts_are_in_order(map.rate, map.changes, started, last)
+    spec later = if is_count_in { index } else { index + 1 }
+    first_tick_stands_in(map, tick, later)
+    starts_are_in_order(map.rate, map.changes, later, last)
   }
 }
 
