@@ -60,32 +60,16 @@ pub fn MeterMap.quantize(self, position: Fraction, grid: Grid) -> Fraction fails
   index = @meter_at(position)
   meter = @changes[index]
   bar_length = meter.beats * grid
+
   halves = floor_of_gap(@barlines[index], position, 2 * meter.unit * grid)
   bars = halves.floor_div(2 * bar_length)
-  line = nearest_line(Int(halves.floor_mod(2 * bar_length)), meter.unit, bar_length)
-  proof line_is_nearest(
-    self,
-    position,
-    grid,
-    index,
-    halves,
-    bars,
-    halves.floor_mod(2 * bar_length),
-    line,
-  )
+  halves_into_bar = Int(halves.floor_mod(2 * bar_length))
+  line = nearest_line(halves_into_bar, meter.unit, bar_length)
+
+  whole_beats = bars * meter.beats + line / grid
   part = Fraction(line % grid, grid)
-  proof grains_make_beats(self, position, grid, index, bars, line, part)
-  proof line_is_close(
-    @barlines[index],
-    position,
-    meter.unit,
-    grid,
-    halves,
-    bars * bar_length + line,
-    bars * meter.beats + line / grid,
-    part,
-  )
-  after_beats(@barlines[index], bars * meter.beats + line / grid, part, meter.unit)
+  proof beats_reach_nearest(self, position, grid, index, halves, bars, halves_into_bar, line, part)
+  after_beats(@barlines[index], whole_beats, part, meter.unit)
 }
 
 // Returns (end - start) * scale, rounded down.

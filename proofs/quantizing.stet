@@ -324,7 +324,14 @@ proof fn nearer_end_is_nearest(
   }
 }
 
-// This is quantize's reasoning. The halves come to so many bars, and `rest` are left over.
+// The line is the nearer end of the step that's `rest` half grains into a bar of that length.
+spec fn is_nearer_end(line: Int, rest: Int, step: Int, length: Int) -> Bool {
+  earlier = rest / (2 * step) * step
+  later = min(earlier + step, length)
+  line == if rest < earlier + later { earlier } else { later }
+}
+
+// The halves come to so many bars, and `rest` are left over.
 proof fn line_is_nearest(
   map: MeterMap,
   position: Fraction,
@@ -342,12 +349,11 @@ proof fn line_is_nearest(
   spec meter = map.changes[index]
   spec length = meter.beats * grid
   spec steps = rest / (2 * meter.unit)
-  spec earlier = steps * meter.unit
-  spec later = min(earlier + meter.unit, length)
+  spec later = min(steps * meter.unit + meter.unit, length)
 
   require is_floor_of_gap(halves, map.barlines[index], position, 2 * meter.unit * grid)
   require halves == bars * 2 * length + rest, 0 <= rest < 2 * length
-  require line == if rest < earlier + later { earlier } else { later }
+  require is_nearer_end(line, rest, meter.unit, length)
 
   claim map.is_nearest(map.at_grain(index, bars * length + line, grid), position, grid)
 
@@ -540,4 +546,47 @@ proof fn grain_is_close(
 proof fn bounds_scale(a: Int, i: Int, b: Int, j: Int, limit: Int) {
   require i > 0, j > 0, a * i == b * j, -limit * i <= b <= limit * i
   claim -limit * j <= a <= limit * j
+}
+
+// This is all of quantize's reasoning. The beats that it counts lead to the nearest line and to no
+// other Fraction, and that line is within half a step.
+proof fn beats_reach_nearest(
+  map: MeterMap,
+  position: Fraction,
+  grid: Int,
+  index: Int,
+  halves: Int,
+  bars: Int,
+  rest: Int,
+  line: Int,
+  part: Fraction,
+) {
+  require 0 < grid < 1 << 30,
+    -(1 << 80) < bars < 1 << 80,
+    is_in_meter(map.barlines, position, index)
+
+  spec meter = map.changes[index]
+  spec barline = map.barlines[index]
+  spec length = meter.beats * grid
+  spec whole = bars * meter.beats + line / grid
+
+  require is_floor_of_gap(halves, barline, position, 2 * meter.unit * grid)
+  require halves == bars * 2 * length + rest, 0 <= rest < 2 * length
+  require is_nearer_end(line, rest, meter.unit, length), part.is_exactly(line % grid, grid)
+
+  claim is_part(part)
+  claim every answer: Fraction {
+    is_beats_after(answer, barline, whole, part, meter.unit)
+      == map.is_nearest(exact(answer), position, grid)
+  }
+
+  claim every answer: Fraction {
+    if is_beats_after(answer, barline, whole, part, meter.unit) {
+      is_within_half_a_step(answer, position, grid)
+    }
+  }
+
+  line_is_nearest(map, position, grid, index, halves, bars, rest, line)
+  grains_make_beats(map, position, grid, index, bars, line, part)
+  line_is_close(barline, position, meter.unit, grid, halves, bars * length + line, whole, part)
 }
