@@ -1,6 +1,14 @@
 // Goes between a position and the beats since a barline, and only overflows if the answer does.
 part of meters
 
+// These two bounds only show that the arithmetic fits in an i128, and aren't limits on a caller.
+// A position is within 2^63 whole notes of 0, and a unit is below 2^10, which makes 2^73 beats.
+const beats_from_zero_bound: i128 = 1 << 74
+
+// A count from a barline is between two positions, or over 2^64 bars of fewer than 2^10 beats. So
+// it's about 2^74 at most, and this leaves room for the odd bar or beat that's added to it.
+const beats_from_barline_bound: i128 = 1 << 80
+
 // The position is whole + part beats after the barline, with `unit` beats in a whole note.
 spec fn is_beats_after(
   position: Fraction,
@@ -40,7 +48,10 @@ fn barline_after(start: Fraction, beats: Int, unit: Int) -> Fraction fails fract
 fn beats_since(barline: Fraction, position: Fraction, unit: Int) -> (i128, Fraction)
     fails fraction.Error {
   proved require 1 <= unit <= max_unit
-  claim if succeeds { -(1 << 80) < result.0 < 1 << 80 }
+  claim if succeeds {
+    -beats_from_barline_bound < result.0 < beats_from_barline_bound
+  }
+
   claim if succeeds {
     is_part(result.1) and is_beats_after(position, barline, result.0, result.1, unit)
   }
@@ -66,7 +77,8 @@ fn beats_since(barline: Fraction, position: Fraction, unit: Int) -> (i128, Fract
 
 fn after_beats(barline: Fraction, whole: i128, part: Fraction, unit: Int) -> Fraction
     fails fraction.Error {
-  proved require -(1 << 80) < whole < 1 << 80, is_part(part), 1 <= unit <= max_unit
+  proved require -beats_from_barline_bound < whole < beats_from_barline_bound
+  proved require is_part(part), 1 <= unit <= max_unit
   claim if succeeds { is_beats_after(result, barline, whole, part, unit) }
   claim if fails {
     fails :overflow
@@ -93,7 +105,7 @@ fn after_beats(barline: Fraction, whole: i128, part: Fraction, unit: Int) -> Fra
 // Returns position * unit, as a whole number and a part from 0 to below 1.
 fn in_beats(position: Fraction, unit: Int) -> (i128, Fraction) fails fraction.Error {
   proved require 1 <= unit <= max_unit
-  claim succeeds and -(1 << 74) < result.0 < 1 << 74 and is_part(result.1)
+  claim succeeds and -beats_from_zero_bound < result.0 < beats_from_zero_bound and is_part(result.1)
   claim succeeds and is_mixed(result.0, result.1, position.numerator * unit, position.denominator)
 
   top = i128(position.numerator) * unit

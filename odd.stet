@@ -144,6 +144,8 @@ pub inline fn Odd.small_gcd(self, n: u64) -> Odd {
 }
 
 // Returns the greatest common divisor with n. The binary loop only runs until the table can finish.
+// It's tuned for sums: it never divides, and its answer has the inverse to cancel by. For two plain
+// words, which may be even or too large for an Odd, call `words.gcd`.
 pub inline fn Odd.gcd(self, n: u64) -> Odd {
   claim terminates
   claim result.value == true_gcd(@value, n)

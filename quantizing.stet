@@ -74,8 +74,11 @@ pub fn MeterMap.quantize(self, position: Fraction, grid: Grid) -> Fraction fails
 
 // Returns (end - start) * scale, rounded down.
 fn floor_of_gap(start: Fraction, end: Fraction, scale: Int) -> i128 {
+  // The scale is half grains to the whole note, so it's at most 2 * max_unit * max_grid.
   proved require 0 < scale < 1 << 41
   claim is_floor_of_gap(result, start, end, scale)
+
+  // Two Fractions are less than 2^64 apart, and a bit more covers the rounding.
   claim -(1 << 65) * scale < result < (1 << 65) * scale
 
   from = i128(start.numerator) * scale
@@ -97,6 +100,7 @@ fn floor_of_gap(start: Fraction, end: Fraction, scale: Int) -> i128 {
 // Returns the line, in grains, for a position that's so many whole half grains into its bar. That
 // may be the next barline, where the bar's last step ends.
 fn nearest_line(halves: Int, step: Int, bar_length: Int) -> Int {
+  // A bar has at most max_beats * max_grid grains, which is below 2^40.
   proved require 1 <= step <= max_unit, 0 <= halves < 2 * bar_length, bar_length < 1 << 40
   claim 0 <= result <= bar_length and -step <= halves - 2 * result < step
 

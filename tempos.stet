@@ -107,7 +107,8 @@ fn fault_at(changes: [TempoChange], index: Int) -> TempoFault? {
   if tempo.numerator > max_tempo_numerator { :tempo_too_fine } else { none }
 }
 
-// While one tempo holds, the time in ticks is (offset + position * rise) / run.
+// While one tempo holds, the time in ticks is (offset + position * rise) / run. The bounds are the
+// first powers of two above what `Slope.new` makes from max_rate and max_tempo_numerator.
 type Slope { rise: Int, run: Int } where 0 < rise < 1 << 59 and 0 < run < 1 << 31
 
 spec fn Slope.time(self, offset: Ratio, position: Fraction) -> Ratio {
@@ -131,9 +132,15 @@ fn Slope.new(rate: Int, tempo: Fraction) -> Slope {
   Slope { rise: 2 * 240 * rate * tempo.denominator, run: 2 * tempo.numerator }
 }
 
+// An offset is time * run - position * rise, at a change. No change is as late as 2^62 ticks
+// (`start_is_bounded`), so the first term is below 2^93, and the second is far smaller.
+const offset_bound: i128 = 1 << 94
+
 // The graph of time against position is straight while one tempo holds, and this is that piece.
 type Segment { slope: Slope, offset: Summary }
-  claim @slope.run % 2 == 0 and @slope.rise % 2 == 0 and -(1 << 94) <= @offset.whole <= 1 << 94
+  claim @slope.run % 2 == 0
+    and @slope.rise % 2 == 0
+    and -offset_bound <= @offset.whole <= offset_bound
 
 // The offset and the product are added in halves, which keeps all that rounding needs to know.
 inline fn Segment.tick_of(self, position: Fraction, rounding: Round) -> i128 {
@@ -163,6 +170,7 @@ inline fn round(halves: i128, divisor: Int, rounding: Round) -> i128 {
 
 // Divides a number that's given in halves, and returns the quotient in halves.
 inline fn divide_halves(halves: i128, divisor: Int) -> i128 {
+  // Half of an i128's range leaves room to round down. A numerator times a rise is below 2^122.
   require divisor > 0, -(1 << 126) < halves < 1 << 126
   claim ratios.is_halved_quotient(result, halves, divisor)
 
@@ -170,8 +178,8 @@ inline fn divide_halves(halves: i128, divisor: Int) -> i128 {
   2 * whole + Int(2 * whole * divisor != halves)
 }
 
-// A segment's offset in full, as top / bottom. It gains up to 94 bits at each change, as reducing
-// it would cost more than it saves.
+// A segment's offset in full, as top / bottom. At each change it gains a denominator's 63 bits and
+// a run's 31, as reducing it would cost more than it saves.
 type Offset { top: Integer, bottom: Integer }
 
 spec fn Offset.value(self) -> Ratio { Ratio { top: @top.value(), bottom: @bottom.value() } }

@@ -3,7 +3,9 @@ part proofs/words
 
 import ./divisors { true_gcd }
 
-// Returns the greatest common divisor, by Stein's binary algorithm.
+// Returns the greatest common divisor, by Stein's binary algorithm. Call this one for two plain
+// words, even or odd, and `Odd.gcd` if you have an Odd and will divide by the answer. They can't be
+// one loop, since that one ends in a table, and this one fills it.
 pub fn gcd(a: u64, b: u64) -> u64 {
   require b > 0
   claim never panics

@@ -254,7 +254,7 @@ proof fn rest_is_exact(
 }
 
 // The answer's denominator is a multiple of rest's, so top / unit is the answer's numerator over
-// the other factor.
+// the other factor. So top is no larger than that numerator times the unit.
 proof fn top_fits(whole: Int, rest: Fraction, unit: Int) {
   spec top = whole * rest.denominator + rest.numerator
 
@@ -262,7 +262,7 @@ proof fn top_fits(whole: Int, rest: Fraction, unit: Int) {
 
   claim every position: Fraction {
     if is_mixed(whole, rest, position.numerator * unit, position.denominator) {
-      -(1 << 74) < top < 1 << 74 and fraction.fits(top, unit)
+      -beats_from_zero_bound < top < beats_from_zero_bound and fraction.fits(top, unit)
     }
   } by {
     spec left = position.numerator * unit - whole * position.denominator

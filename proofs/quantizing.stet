@@ -1,6 +1,16 @@
 // Why the nearer of the two lines around a position, counted in grains, is the nearest of all.
 part of meters
 
+// `is_line` counts a line's steps in an Int and its bar in an i128, so the lemmas need bounds on
+// both. This one is the first power of two above max_grid.
+const grid_bound = 1 << 30
+
+// No position is 2^75 bars from its meter's barline. Its own bar adds the meter's first to that,
+// and the next bar adds one more, so each of these just has to be well above the one before.
+const bars_in_meter_bound: i128 = 1 << 80
+const bar_bound: i128 = 1 << 90
+const next_bar_bound: i128 = 1 << 100
+
 // So many grains after a barline, with `scale` of them in a whole note.
 spec fn after(barline: Fraction, grains: Int, scale: Int) -> Ratio {
   exact(barline).plus(Ratio { top: grains, bottom: scale })
@@ -256,7 +266,9 @@ proof fn no_line_is_inside_a_step(
 }
 
 proof fn is_line_at(map: MeterMap, position: Ratio, bar: Int, steps: Int, grid: Int) {
-  require -(1 << 100) < bar < 1 << 100, 0 < grid < 1 << 30, map.has_step(bar, steps, grid)
+  require -next_bar_bound < bar < next_bar_bound,
+    0 < grid < grid_bound,
+    map.has_step(bar, steps, grid)
   require map.line(bar, steps, grid).equals(position)
   claim map.is_line(position, grid)
 }
@@ -266,7 +278,7 @@ proof fn step_ends_on_line(map: MeterMap, bar: Int, steps: Int, grid: Int) {
   spec index = meter_of(map.changes, bar)
   spec end = map.at_grain(index, step_end(map.changes[index], bar, steps, grid), grid)
 
-  require -(1 << 90) < bar < 1 << 90, 0 < grid < 1 << 30, steps >= 0
+  require -bar_bound < bar < bar_bound, 0 < grid < grid_bound, steps >= 0
 
   claim map.is_line(end, grid)
 
@@ -301,7 +313,7 @@ proof fn nearer_end_is_nearest(
   spec n = step_end(meter, bar, steps, grid)
   spec nearer = map.at_grain(index, if halves < m + n { m } else { n }, grid)
 
-  require -(1 << 90) < bar < 1 << 90, 0 < grid < 1 << 30, map.has_step(bar, steps, grid)
+  require -bar_bound < bar < bar_bound, 0 < grid < grid_bound, map.has_step(bar, steps, grid)
   require is_floor_of_gap(halves, map.barlines[index], position, 2 * meter.unit * grid),
     2 * m <= halves < 2 * n
 
@@ -342,8 +354,8 @@ proof fn line_is_nearest(
   rest: Int,
   line: Int,
 ) {
-  require 0 < grid < 1 << 30,
-    -(1 << 80) < bars < 1 << 80,
+  require 0 < grid < grid_bound,
+    -bars_in_meter_bound < bars < bars_in_meter_bound,
     is_in_meter(map.barlines, position, index)
 
   spec meter = map.changes[index]
@@ -483,7 +495,7 @@ pub proof fn line_is_its_own_nearest(map: MeterMap, position: Fraction, grid: In
 }
 
 pub proof fn barline_is_a_line(map: MeterMap, bar: Int, position: Fraction, grid: Int) {
-  require 0 < grid < 1 << 30, Int.min_value() <= bar <= Int.max_value()
+  require 0 < grid < grid_bound, Int.min_value() <= bar <= Int.max_value()
   require map.is_at(Place { bar, beat: 1, part: fraction.zero }, position)
   claim map.is_line(exact(position), grid)
 
@@ -561,8 +573,8 @@ proof fn beats_reach_nearest(
   line: Int,
   part: Fraction,
 ) {
-  require 0 < grid < 1 << 30,
-    -(1 << 80) < bars < 1 << 80,
+  require 0 < grid < grid_bound,
+    -bars_in_meter_bound < bars < bars_in_meter_bound,
     is_in_meter(map.barlines, position, index)
 
   spec meter = map.changes[index]

@@ -35,7 +35,7 @@ spec fn are_segments(
 }
 
 spec fn is_bounded(offset: Ratio) -> Bool {
-  max(offset.top, -offset.top) < (1 << 94) * offset.bottom
+  max(offset.top, -offset.top) < offset_bound * offset.bottom
 }
 
 proof fn time_in_halves(
@@ -217,7 +217,8 @@ proof fn start_is_bounded(rate: Int, changes: [TempoChange], index: Int) {
   }
 }
 
-// The offset is time * run - position * rise.
+// The offset is time * run - position * rise. The time is at most max_changes * longest_tempo,
+// which is below 2^62, and a run is below 2^31. A position is below 2^20, and a rise below 2^59.
 proof fn offset_is_small(slope: Slope, offset: Ratio, position: Fraction, time: Ratio) {
   require offset.bottom > 0, slope.time(offset, position).equals(time)
   require 0 <= position.numerator <= last_position * position.denominator,
