@@ -66,8 +66,8 @@ pub fn MeterMap.quantize(self, position: Fraction, grid: Grid) -> Fraction fails
   halves_into_bar = Int(halves.floor_mod(2 * bar_length))
   line = nearest_line(halves_into_bar, meter.unit, bar_length)
 
-  whole_beats = bars * meter.beats + line / grid
   part = Fraction(line % grid, grid)
+  whole_beats = bars * meter.beats + line / grid
   proof beats_reach_nearest(self, position, grid, index, halves, bars, halves_into_bar, line, part)
   after_beats(@barlines[index], whole_beats, part, meter.unit)
 }
