@@ -37,33 +37,35 @@ pub fn Rhythm.play<E>(
       start.add(length)
     }
     :rest => start.add(length)
-    :tuplet(parts) => {
-      share = length.div(Fraction.whole(parts.size))
-      var position = start
-      for done, part in parts {
-        // The playhead is `done` shares past the start.
-        invariant subdividing.is_partway(position, start, length, done, parts.size)
-
-        proof subdividing.next_part(position, share, start, length, done, parts.size)
-        position = part.play(position, share, strike)
-      }
-
-      proof subdividing.ends_on_barline(position, start, length, parts.size)
-      position
-    }
-    :repeated(count, part) => {
-      share = length.div(Fraction.whole(count))
-      var position = start
-      for done in 0..count {
-        invariant subdividing.is_partway(position, start, length, done, count)
-
-        proof subdividing.next_part(position, share, start, length, done, count)
-        position = part.play(position, share, strike)
-      }
-
-      // All `count` shares have gone, and together they make the length.
-      proof subdividing.ends_on_barline(position, start, length, count)
-      position
-    }
+    :tuplet(parts) => play_equally(start, length, parts.size, (index, position, share) => {
+      parts[index].play(position, share, strike)
+    })
+    :repeated(count, part) => play_equally(start, length, count, (_, position, share) => {
+      part.play(position, share, strike)
+    })
   }
+}
+
+// Shares the length equally among `count` parts, and returns where the last one ends. `play_part`
+// is given each one's index, start and length, and returns where it ends. This is inlined for each
+// kind of tuplet, since one loop that asked for the kind at every part was 6% slower.
+inline fn play_equally<E>(
+  start: Fraction,
+  length: Fraction,
+  count: Size,
+  play_part: fn(Int, Fraction, Fraction) -> Fraction fails E,
+) -> Fraction {
+  share = length.div(Fraction.whole(count))
+  var position = start
+  for done in 0..count {
+    // The playhead is `done` shares past the start.
+    invariant subdividing.is_partway(position, start, length, done, count)
+
+    proof subdividing.next_part(position, share, start, length, done, count)
+    position = play_part(done, position, share)
+  }
+
+  // All `count` shares have gone, and together they make the length.
+  proof subdividing.ends_on_barline(position, start, length, count)
+  position
 }
