@@ -1,16 +1,17 @@
-import big { Integer }
 import random
-import ../tests/model { Outcome }
-import ../tests/samples { least }
+import ../tests/samples { least, most }
+import ./listening { expect_heard, listen }
+import ./sample_rhythms {
+  odd_counts, random_counts, random_fraction, same_counts, uneven_rhythm, wrapped,
+}
+import ./slow_rhythm { evenly_spaced, part_by_part, written_out }
 
 type Count = Int where 1 <= it <= 13
 type Counts = List<Count> where it.size <= 3
 
 test "hits fall where they're written" {
-  var hits = List<Fraction>()
   rhythm = Rhythm.tuplet([:hit, :rest, :tuplet([:rest, :hit])])
-  end = rhythm.play(fraction.one, Fraction(3, 4), position => hits.push(position))
-  expect "{hits} {end}" == "[1, 13/8] 7/4"
+  expect_heard(listen(rhythm, fraction.one, Fraction(3, 4)), "[1, 13/8]", :ends_at(Fraction(7, 4)))
 }
 
 test "the parts of a subdivided bar add back to that bar" (counts: Counts, beats: u8, bar: i32) {
@@ -54,72 +55,12 @@ test "a later bar can't be nested as deeply as the first" {
   expect rhythm.play(Fraction.whole(10), fraction.one, _ => {}) fails :overflow
 }
 
-// A part's start and length, as integers of any size over one denominator.
-data Span { start: Integer, length: Integer, over: Integer }
-
-// The plain version of `play`, which finds where each part starts by multiplying, with no playhead.
-// It stops at the first length or position that no Fraction can hold.
-fn place(rhythm: Rhythm, span: Span, edit hits: List<Outcome>) -> Outcome {
-  if rhythm is :repeated(count, part) {
-    return place(:tuplet(List.filled(count, part)), span, edit hits)
-  }
-
-  if rhythm is :hit { hits.push(model.reduced(span.start, span.over)) }
-  if rhythm is :tuplet(parts) {
-    over = span.over.mul_int(parts.size)
-    share = model.reduced(span.length, over)
-    if share is not :exact(_, _) { return share }
-    for i, part in parts {
-      start = span.start.mul_int(parts.size).add(span.length.mul_int(i))
-      end = place(part, Span { start, length: span.length, over }, edit hits)
-      if end is not :exact(_, _) { return end }
-    }
-  }
-
-  model.reduced(span.start.add(span.length), span.over)
-}
-
-// One part of each tuplet holds the next level, and the others are hits, rests and triplets.
-fn uneven_rhythm(edit rng: random.Rng, depth: Int) -> Rhythm {
-  others = [Rhythm.hit, :hit, :rest, nested([3])]
-  var rhythm = Rhythm.hit
-  for _ in 0..depth {
-    var parts = List.filled_by(rng.below(20), _ => others[rng.below(others.size)])
-    parts.insert(rng.below(parts.size + 1), rhythm)
-    rhythm = :tuplet(parts)
-  }
-
-  rhythm
-}
-
 // The deeper of these overflow, and have to do so at the same hit as the model.
 test "every hit of an uneven rhythm agrees with the model" (seed: Int, eighths: i32, beats: i8) {
   var rng = random.new(seed)
   rhythm = uneven_rhythm(edit rng, rng.below(30))
-  bar = Span {
-    start: Integer.from_int(eighths),
-    length: Integer.from_int(beats),
-    over: Integer.from_int(8),
-  }
-
-  var hits = List<Outcome>(), written = List<Outcome>()
-  end = model.outcome(() => {
-    rhythm.play(Fraction(eighths, 8), Fraction(beats, 8), hit => {
-      hits.push(:exact(hit.numerator, hit.denominator))
-    }) catch TooDeep(_) {
-      panic("it's at most 30 deep")
-    }
-  })
-
-  expect end == place(rhythm, bar, edit written)
-  expect hits == written
-}
-
-// Tuplets of one part, which can go on for ever, since they don't make a note any shorter.
-fn wrapped(depth: Int) -> Rhythm {
-  var rhythm = Rhythm.hit
-  for _ in 0..depth { rhythm = :tuplet([rhythm]) }
-  rhythm
+  (start, length) = (Fraction(eighths, 8), Fraction(beats, 8))
+  expect listen(rhythm, start, length, enough: most) == part_by_part(rhythm, start, length)
 }
 
 test "a rhythm that's too deep for the stack is refused" {
@@ -135,41 +76,6 @@ test "the longest bar can be halved until its notes overflow, and isn't too deep
   expect rhythm.play(fraction.zero, longest, _ => {}) == longest
   expect Rhythm.tuplet([rhythm, :hit]).play(fraction.zero, longest, _ => {}) fails :overflow
 }
-
-type Stopped {}
-type Ending = ends_at(Fraction) | failed(fraction.Error) | too_deep | stopped
-data Heard { hits: List<Fraction>, ending: Ending }
-
-// Plays a rhythm, and stops it by a failure of the caller's own once it has had enough hits.
-fn listen(
-  rhythm: Rhythm,
-  start: Fraction = fraction.zero,
-  length: Fraction = fraction.one,
-  enough: Int = 1000,
-) -> Heard {
-  var hits = List<Fraction>()
-  ending = Ending.ends_at(rhythm.play(start, length, hit => {
-    hits.push(hit)
-    if hits.size == enough { fail Stopped {} }
-  })) catch failure {
-    match failure {
-      fraction.Error(error) => Ending.failed(error)
-      TooDeep(_) => :too_deep
-      Stopped(_) => :stopped
-    }
-  }
-
-  Heard { hits, ending }
-}
-
-fn expect_heard(heard: Heard, hits: Str, ending: Ending) {
-  expect "{heard.hits}" == hits
-  expect heard.ending == ending
-}
-
-fn odd_counts(depth: Size) -> List<Size> { List.filled_by(depth, i => Size([3, 5, 7][i % 3])) }
-
-fn same_counts(depth: Size, count: Size) -> List<Size> { List.filled(depth, count) }
 
 test "counts share a bar equally, and no counts are one hit" {
   heard = listen(nested([2, 3]), fraction.one, Fraction(7, 8))
@@ -222,28 +128,6 @@ test "128 counts or more are too deep" {
   expect_heard(listen(nested(same_counts(each(128, 30_000, 1_000_000), 1))), "[]", :too_deep)
 }
 
-// The rhythm that a list of counts stands for, with every one of its parts.
-fn written_out(counts: [Size]) -> Rhythm {
-  [count, ..] = counts else return :hit
-  :tuplet(List.filled_by(count, _ => written_out(counts[1..])))
-}
-
-// Ones bring some of these to either side of the limit on levels.
-fn random_counts(edit rng: random.Rng, size: Int, choices: [Size]) -> List<Size> {
-  var counts = List.filled_by(size, _ => choices[rng.below(choices.size)])
-  if rng.below(4) == 0 {
-    for _ in size..125 + rng.below(6) { counts.insert(rng.below(counts.size + 1), 1) }
-  }
-
-  if rng.below(8) == 0 { counts.insert(rng.below(counts.size + 1), 0) }
-  counts
-}
-
-// Half of these are at the limits of a word, so that some rhythms overflow partway through.
-fn random_fraction(edit rng: random.Rng, edges: [Fraction]) -> Fraction {
-  if rng.below(2) == 0 { edges[rng.below(edges.size)] } else { Fraction(rng.below(40) - 8, 8) }
-}
-
 test "counts sound as they do written out, alone or inside an uneven tuplet" (seed: Int) {
   var rng = random.new(seed)
   edges = samples.edge_fractions()
@@ -255,38 +139,6 @@ test "counts sound as they do written out, alone or inside an uneven tuplet" (se
     expect listen(:tuplet([:hit, made, :rest]), start, length)
       == listen(:tuplet([:hit, written, :rest]), start, length)
   }
-}
-
-fn ending_at(top: Integer, bottom: Integer) -> Ending {
-  match model.reduced(top, bottom) {
-    :exact(n, d) => :ends_at(Fraction(n, d))
-    :overflow => :failed(:overflow)
-    :division_by_zero => :failed(:division_by_zero)
-  }
-}
-
-// The plain version of `listen`, for counts that are too large to write out. Their hits are evenly
-// spaced, and there are as many as the counts' product.
-fn evenly_spaced(counts: [Size], start: Fraction, length: Fraction, enough: Int) -> Heard {
-  var notes = Integer.from_int(1), hits = List<Fraction>()
-  for level, count in counts {
-    notes = notes.mul_int(count)
-    share = ending_at(Integer.from_int(length.numerator), notes.mul_int(length.denominator))
-    if share is :failed(_) { return Heard { hits, ending: share } }
-    if level + 1 == 128 { return Heard { hits, ending: :too_deep } }
-  }
-
-  over = notes.mul_int(length.denominator)
-  step = Integer.from_int(length.numerator).mul_int(start.denominator)
-  while hits.size < enough {
-    top = over.mul_int(start.numerator).add(step.mul_int(hits.size))
-    ending = ending_at(top, over.mul_int(start.denominator))
-    :ends_at(position) = ending else return Heard { hits, ending }
-    if notes.to_int() == hits.size { return Heard { hits, ending } }
-    hits.push(position)
-  }
-
-  Heard { hits, ending: :stopped }
 }
 
 test "any counts give their first hits or their failure, as the model does" (seed: Int) {
