@@ -394,7 +394,7 @@ pub proof fn order_is_consistent(a: Fraction, b: Fraction, c: Fraction) {
   claim if a.is_less_than(b) and b.is_less_than(c) { a.is_less_than(c) }
 }
 
-// Returns the largest whole number that isn't greater, such as the bar that a position falls in.
+// Returns the largest whole number that isn't greater. For a position's bar, ask a Timeline.
 pub fn Fraction.floor(self) -> Int {
   claim never allocates
   claim result * @denominator <= @numerator < (result + 1) * @denominator

@@ -53,6 +53,8 @@ test "a count-in's bars have their own grids, and their ties go to the later lin
   expect quantized(over(-1, 16), 4) == over(0, 1)
 }
 
+// The README advises against recording on a grid as coarse as 3,840. It does no harm to this hit,
+// which is far from any tie, and recording.tests has one that it sends to the further line.
 test "a recorded hit is quantized in its bar, and a tick's position keeps its grid from 0" {
   piece = with_meters(odd_meters())
   recorded = piece.position_at(92_500, 3840)

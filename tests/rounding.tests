@@ -9,7 +9,7 @@ fn expect_true_ticks(a: Fraction, rate: Int) {
   }
 }
 
-test "a pickup note falls in the bar before bar 0" {
+test "a floor is the whole number at or below a fraction, even a negative one" {
   expect Fraction(7, 4).floor() == 1
   expect Fraction(-1, 8).floor() == -1
   expect Fraction.whole(least).floor() == least
