@@ -1,14 +1,14 @@
 # fraction
-Exact fractions for rhythm, as a Stet package. Sevenths inside fifths inside triplets don't fit a
-sequencer's tick grid, and their rounded lengths drift off the barline. Keep positions and lengths
-as Fractions, and they land on it exactly.
+This Stet package gives a sequencer exact fractions for rhythm. Sevenths inside fifths inside
+triplets don't fit a tick grid, and their rounded lengths drift off the barline. If you keep
+positions and lengths as Fractions, they land on it exactly.
 
-A Fraction is two 64-bit words, always in lowest terms with a positive denominator. Each operation
-gives the exact answer, or fails with `:overflow` or `:division_by_zero`. It only overflows if the
-reduced answer doesn't fit. Arithmetic allocates nothing.
+It also has a timeline, which turns those positions into ticks, bars and beats, and a short
+sequencer for you to copy.
 
-## Using it
-Add this folder to your project with `stet add DIR rhythm/fraction`.
+## Getting started
+Add this folder to your project with `stet add DIR rhythm/fraction`. Then put this in src/main.stet,
+and run it with `stet run src/main.stet`. A comment at the end of a line shows what it prints.
 
 ```stet
 import rhythm/fraction { Fraction }
@@ -29,6 +29,11 @@ fn main() {
 }
 ```
 
+## Fractions
+A Fraction is two 64-bit words, always in lowest terms with a positive denominator. Each operation
+gives the exact answer, or fails with `:overflow` or `:division_by_zero`. It only overflows if the
+reduced answer doesn't fit. Arithmetic allocates nothing.
+
 | Call | What it gives | How it can fail |
 |-|-|-|
 | `Fraction(n, d)` | n/d in lowest terms | `:division_by_zero`, or `:overflow` if -2^63 has to change sign |
@@ -46,6 +51,52 @@ sort with `hits.sort_with((a, b) => a.is_less_than(b))`.
 
 A Fraction has no saved form, and isn't read from text. To save one, or pass it to another language,
 keep its `numerator` and `denominator`, and make it again with `Fraction(numerator, denominator)`.
+
+## Playing a rhythm
+demo/rhythm.stet is the core of a sequencer. Copy it from this folder to your src/rhythm.stet, and
+change its two imports to `rhythm/fraction` and `rhythm/fraction/subdividing`.
+
+A `Rhythm` is a `:hit`, a `:rest`, a `:tuplet` whose parts share its length equally, or
+`:repeated(count, part)`, which is a tuplet of one part over and over. `play` takes a start and a
+length, calls you with the position of each hit, and returns where the rhythm ends.
+
+```stet
+import rhythm/fraction { Fraction }
+import ./rhythm { Rhythm, nested }
+
+fn main() {
+  // This bar of 3/4 has a hit, a rest, and a triplet on its last beat.
+  bar = Rhythm.tuplet([:hit, :rest, nested([3])])
+
+  var hits = List<Fraction>()
+  end = bar.play(fraction.zero, Fraction(3, 4), position => hits.push(position))
+  Console.print("{hits} ends at {end}")  // [0, 1/2, 7/12, 2/3] ends at 3/4
+  Console.print("{hits.map(hit => hit.to_ticks(3840))}")  // [0, 1920, 2240, 2560]
+}
+```
+
+`nested` makes a rhythm from counts, outermost first, so `nested([3, 5])` has a quintuplet in each
+third. It holds each level once, as `:repeated`, so its time and memory go by the length of the
+list, whatever the counts are. That plays just as the `:tuplet` with every part written out does,
+but isn't `==` to it.
+
+`play` fails with `:overflow` if a length or a position doesn't fit, with `:division_by_zero` for a
+tuplet of no parts, and with `TooDeep` for tuplets that are nested 128 deep. The hits before that
+point have already been played.
+
+To see more rhythms, run the demo from this folder. It draws four bars, and shows where each ends
+with exact lengths and with rounded ones. Then it lists the samples of an accelerando.
+
+    stet build demo/main.stet -o tmp/demo && tmp/demo
+
+### How deep tuplets can go
+A position inside a bar can overflow although its barline fits, and a later bar has less room.
+Tuplets of 3, 5, 7, 3, 5, 7... play 28 deep in the first bar, 23 deep after a thousand whole notes,
+and 19 deep after a million. For the same room in every bar, measure positions from the bar's start.
+
+Those depths aren't proved, but one level of equal parts is proved not to overflow while the numbers
+are small (`has_room` in subdividing.stet). Multiply the start's denominator, the bar's and the
+number of parts. That has to fit in an Int, and so does that times |start| + |bar|.
 
 ## A timeline
 `rhythm/fraction/timeline` says which tick a position falls on, and where it is in its bar, through
@@ -85,20 +136,22 @@ fn main() {
 A question only overflows if its own answer doesn't fit, and allocates nothing. `:overflow` is
 `fraction.Error`'s, and the other failures are cases of `timeline.Refusal`. One such as
 `:tempo_change(2, :out_of_order)` has the entry's index in your list, counted from 0.
+
+### A timeline's limits
 - The rate is from 1 to 1,000,000 ticks a second, and a grid has 1 to 1,000,000,000 steps.
 - A tempo is in quarter notes a minute, whatever the meter. It's from 1 to 10,000, with a numerator
   of at most 1,000,000,000.
 - A meter has 1 to 1,000 `beats` in a bar, and its `unit` is the 1 to 1,000 beats in a whole note.
 - Each list has 1 to 10,000 changes, each later than the one before. The first is at position 0 or
   bar 1, and none is past position or bar 1,000,000.
+- A place's `beat` has to be one that its bar has, and its `part` is from 0 to below 1.
 - A change holds until the next, and the last for ever. The first also reaches back before 0, for a
   count-in through bars 0, -1 and so on. A barline belongs to the bar that it starts.
 
-### The two grids
+### Recording and quantizing
 `position_at` counts its grid from position 0 and ignores the bars, so one odd bar can put it out of
 step with the music. `quantize` starts its grid afresh at every barline. So record with the first
-on the finest grid, of 1,000,000,000 steps, and quantize afterwards with the second. A coarser grid
-would round more hits onto a tie, and so send them to the further line.
+on the finest grid, of 1,000,000,000 steps, and quantize afterwards with the second.
 
 ```stet
 import rhythm/fraction { Fraction }
@@ -117,28 +170,18 @@ fn main() {
 }
 ```
 
+This rounds twice. So a hit that's within half a recording step of a tie may go either way, even to
+the line that's further from where it was played. On the finest grid, that's 1/2,000,000,000 of a
+whole note, and a coarser one would send more hits to the further line.
+
 - A bar's lines are its barline, and each whole step after that which is still inside the bar. So
   its last step may be short, and ends at the next barline. A count-in's bars are the same.
 - `quantize` has no choice of rounding. A tie goes to the later line, even before 0.
 - The tempo and the rate make no difference to it.
 
-## The demo
-    stet build demo/main.stet -o tmp/demo && tmp/demo
-
-It draws a bar of four rhythms, and shows where each ends with exact lengths and with rounded ones.
-Then it lists the samples of an accelerando that goes from 4/4 into 7/8. demo/rhythm.stet is the
-core of a sequencer, and is short enough to start from. In your copy, import `rhythm/fraction` and
-`rhythm/fraction/subdividing`.
-
-`nested([3, 5])` makes a rhythm from counts, outermost first. It holds each level once, as
-`:repeated(count, part)`, so its time and memory go by the length of the list, whatever the counts
-are. That plays just as the `:tuplet` with every part written out does, but isn't `==` to it.
-
-`Rhythm.play` fails with `:overflow` if a length or a position doesn't fit, with
-`:division_by_zero` for a tuplet of no parts, and with `TooDeep` for tuplets that are nested 128
-deep. The hits before that point have already been played.
-
 ## Speed
+To time the package on a long score, run this from its folder.
+
     stet build test/score.stet -o tmp/score && tmp/score
 
 That lays out 55 million hits for eight voices, puts them in order, and finds each one's gap and
@@ -155,80 +198,55 @@ the square of the number of tempo changes, to about 1.5 s for 10,000 whose numbe
 A million hits are quantized across 10,000 meters in about 0.2 s.
 
 ## What's proved
-These hold for all fractions, however large or small.
+These hold for every input, however large or small.
 - Every Fraction is in lowest terms with a positive denominator, so two are `==` exactly when they
   have the same value.
-- Making, adding, subtracting, multiplying and dividing give the exact answer, or report why they
-  can't. They only overflow if that answer doesn't fit, even in lowest terms.
+- Making, adding, subtracting, multiplying, dividing, comparing and `floor` give the exact answer.
+  `to_ticks`, `tick_of` and `position_at` round the exact answer once, the way that's asked.
+- A call on a fraction or a timeline only overflows if its answer doesn't fit, even in lowest terms.
+  Making a timeline only does if the barline where a meter starts doesn't fit.
 - Division by zero is reported exactly when the divisor, or the denominator that's given, is zero.
-  `Fraction(n, d)` never fails if d is positive.
-- `compare` and `is_less_than` give the true order, and `floor` gives the true floor.
-- `to_ticks` rounds the exact product the way that's asked, in all seven ways, and overflows only if
-  that rounded answer isn't an Int.
-- No operation panics, and each one ends.
-- Nothing allocates apart from printing, and making a timeline or a rhythm. That's checked in this
-  project's native build, and not again in yours, or for JavaScript.
-- If you divide a bar into any number of equal parts and add them to a position one by one, you end
-  exactly a bar later, or are told of an overflow (proved.stet).
-- The demo's `Rhythm.play` ends exactly a bar later however its tuplets are nested, unless it fails.
-  That's proved with this project's callbacks, so run `stet prove` on your own copy, which can
-  import the lemmas in subdividing.stet.
-
-A position inside a bar can overflow although its barline fits, and a later bar has less room.
-Tuplets of 3, 5, 7, 3, 5, 7... play 28 deep in the first bar, 23 deep after a thousand whole notes,
-and 19 deep after a million. For the same room in every bar, measure positions from the bar's start.
-
-Those depths aren't proved. What's proved is that one level of equal parts can't overflow while the
-numbers are small (`has_room` in subdividing.stet). Multiply the start's denominator, the bar's and
-the number of parts. That has to fit in an Int, and so does that times |start| + |bar|.
-
-These hold for every timeline, and every question.
-- A timeline or a grid is refused exactly when it breaks a limit above. A place is refused exactly
-  when its bar has no such beat, or its part isn't from 0 to below 1.
-- Making a timeline only overflows if the barline where a meter starts doesn't fit in a Fraction. A
-  question only overflows if its own answer doesn't fit.
-- A tick is the exact time, added up over every tempo before it, and rounded once the way that's
-  asked. In any one rounding, a later position never gets an earlier tick.
-- A tick's position is its exact one, rounded once to the grid the way that's asked.
-- `place_of` gives a position's exact bar, beat and part, and `position_of` gives a place's exact
-  position. So a place that you get from a position always leads back to it.
-- A quantized position is on a line of its bar's grid, and no line of any bar is nearer. Of two that
-  are as near, it's the later. It's never more than half a step from the position that you gave.
-- A position that's already on a line, such as any barline, stays just where it is. On any one grid,
-  a later position is never quantized to an earlier line.
-- No call panics, and each one ends.
-
-Recording a hit and then quantizing it rounds twice. So a hit that's within half a fine step of a
-tie may go either way, even to the line that's further from where it was played. On the finest grid,
-that's 1/2,000,000,000 of a whole note.
+  `Fraction(n, d)` never fails if d is positive. A timeline, a grid or a place is refused exactly
+  when it breaks a limit above.
+- Equal parts of a bar, added up one by one, end exactly a bar later or report an overflow. However
+  its tuplets are nested, a rhythm that plays to its end takes up exactly its length.
+- In any one rounding, a later position never gets an earlier tick.
+- `place_of` and `position_of` are exact, so a position's place always leads back to it.
+- `quantize` gives the nearest line of any bar, or the later of two that are as near, and never
+  moves a position by more than half a step. A position that's on a line stays there, and on any one
+  grid a later position never goes to an earlier line.
+- No call on a fraction or a timeline panics, and each one ends. None allocates, apart from printing
+  and making a timeline.
 
 The proofs are of the source, and rely on the compiler and on what Stet's library claims of its own
-integer operations, and of its big integers, which making a timeline uses. If your program says
-`must not panic`, its first `stet prove` proves some of this again, which takes about half a minute.
+integers. No rule is left to a check at run time. Allocation is checked in this project's native
+build, and not again in yours, or for JavaScript.
+
+`Rhythm.play` is proved with this project's callbacks, so run `stet prove` on your own copy. If your
+program says `must not panic`, its first `stet prove` proves some of this package again, which takes
+about half a minute.
 
 ## What's only tested
 - A fraction's text reads back as its two parts, and a Set keeps one of each value.
 - `to_ticks`, `tick_of` and `position_at` round ties to even if you don't say how to round.
-- The demo's hits fall where they're written, and it only overflows at a length or a position that
+- A rhythm's hits fall where they're written, and it only overflows at a length or a position that
   doesn't fit.
 - A rhythm made from counts has the same hits, and the same ending or failure, as one written out.
   However large the counts are, its first hit or its failure comes at once.
-- Tuplets 11 deep play their 17 million hits under a limit of 2 MB. A million counts, small or large,
-  are made and refused under limits of a second and 64 bytes a count (test/deep.stet).
-- Ordinary tuplets take the quick paths, and five million hits are placed within two seconds.
-- Apart from that limit near a tie, a hit that's recorded and quantized as in the example goes to
-  the line that's nearest to where it was played. tests/recording.tests reads its grid from there.
+- Tuplets 11 deep play their 17 million hits within 2 MB, and that playing is proved to allocate
+  nothing. A million counts are made and refused within a second and 64 bytes a count.
 - A timeline's refusal names the right fault and entry.
-- A timeline with 2,000 tempo changes is made within a second, and gives five million ticks within
+- Apart from the limit near a tie, a hit that's recorded and quantized as in the example goes to the
+  line that's nearest to where it was played.
+- Ordinary tuplets take the quick paths, and five million hits are placed within two seconds. A
+  timeline with 2,000 tempo changes is made within a second, and gives five million ticks within
   two.
-- A caller that says `must not panic` can prove that, even with a timeline and a copy of the demo's
-  `Rhythm.play` (test/caller.sh).
+- A caller that says `must not panic` can prove that, even with a timeline and a copy of the
+  sequencer.
+- The examples on this page print what they show.
 
-The arithmetic is also compared with school arithmetic on integers of any size (tests/model.tests),
-which shares nothing with the claims, and so would show a claim that said the wrong thing. The four
-operations are tried on every pair of 438 fractions at the limits of a word, on every pair of small
-ones, on pairs around the end of the tables, on nested tuplets, and on random pairs with large
-factors to cancel. A timeline's five answers are compared in the same way with one that walks
-through every change (tests/slow_timeline.tests), at the limits and on random pieces.
+The tests also compare the arithmetic, the timeline and the sequencer with slow, plain versions that
+use integers of any size, at the limits of a word and on random inputs. Those share nothing with the
+claims, and so would show a claim that said the wrong thing.
 
-No rule is left to a check at run time.
+AGENTS.md says where the code, the proofs and the tests are.
