@@ -108,7 +108,10 @@ pub proof fn equals_give_the_same(a: Ratio, b: Ratio, n: Int, rounding: Round) {
   require a.equals(b), a.gives(n, rounding)
   claim b.gives(n, rounding)
 
+  // Both are on the same side of the whole number below n,
   equals_have_same_side(a, b, 2 * n - 2)
+
+  // and of the tie, and of n itself.
   equals_have_same_side(a, b, 2 * n - 1)
   equals_have_same_side(a, b, 2 * n)
 }

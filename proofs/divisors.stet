@@ -56,10 +56,7 @@ pub proof fn gcd_scales(k: Int, a: Int, b: Int) {
   decreases max(b, -b)
   claim true_gcd(k * a, k * b) == k * true_gcd(a, b)
 
-  if b != 0 {
-    gcd_scales(k, b, a % b)
-    gcd_ignores_order(k * a, k * b)
-  }
+  if b != 0 { gcd_scales(k, b, a % b) }
 }
 
 // Euclid's lemma: a factor that has nothing in common with `a` makes no difference.

@@ -197,10 +197,14 @@ proof fn gcd_with_wide(odd: Int, most: Twos, n: i128) {
 
   spec rest = n >> twos
   spec left = odd * (1 << (most - twos))
+
+  // Once the shared twos are out, one of the two numbers is odd.
   prove n == (1 << twos) * rest and (twos == most or rest % 2 != 0)
   divisors.gcd_scales(1 << twos, left, rest)
   divisors.gcd_ignores_twos(odd, rest, twos)
   if twos < most { divisors.gcd_by_twos(odd, most - twos, rest, 0) }
+
+  // So the twos that the other has left make no difference.
   prove true_gcd(left, rest) == true_gcd(odd, n)
 }
 

@@ -96,6 +96,8 @@ proof fn halves_choose_neighbor(
   spec y = high.top * low.bottom * position.denominator
   spec z = position.numerator * low.bottom * high.bottom
   prove x + y - 2 * z == ((m + n) * gap.bottom - gap.top) * low.bottom
+
+  // So the halves say which side of the midpoint the position is on.
   prove (x + y <= 2 * z) == (m + n <= halves)
 }
 
@@ -228,6 +230,7 @@ proof fn earlier_step_has_ended(
     bars_in_grains(map.changes[i], bar + 1, later_bar, grid)
     grains_are_in_order(map.barlines[i], end, start, map.changes[i].unit * grid)
   } else {
+    // The earlier bar has ended by the end of its meter.
     bars_in_grains(map.changes[i], bar + 1, map.changes[i + 1].bar, grid)
     meters_are_in_order(map, i, end, j, start, grid)
   }
@@ -371,6 +374,8 @@ proof fn line_is_nearest(
 
   halves_stay_in_meter(map, position, grid, index, halves, bars)
   meter_has_bar(map.changes, meter.bar + bars)
+
+  // The later of the two lines is where the position's step ends.
   prove step_end(meter, meter.bar + bars, steps, grid) == bars * length + later
   nearer_end_is_nearest(map, position, grid, halves, meter.bar + bars, steps)
 }
